@@ -4,6 +4,8 @@ pub module
 
 import ./core/fraction
 import ./core/graph { Edge, Graph, Mode }
+import ./core/plan { Plan }
+import ./core/search
 
 // Times, chances and numbers of travelers are all exact fractions.
 pub type Fraction = fraction.Fraction
@@ -30,11 +32,18 @@ BadEdge is Shown {
   }
 }
 
+// No edge of the network starts or ends at this name.
+pub data UnknownNode { name: Text }
+
+UnknownNode is Shown {
+  fn text(self) -> Text { "the network has no node named {@name}" }
+}
+
 // Named nodes, joined by one-way edges. A node exists once an edge has named it.
-pub type Network { nodes: Map<Text, Size>, graph: Graph }
+pub type Network { nodes: Map<Text, Size>, names: List<Text>, graph: Graph }
   claim every _, node in @nodes { node < @graph.node_count }
 
-pub fn Network.new() -> Network { Network { nodes: Map(), graph: Graph.new() } }
+pub fn Network.new() -> Network { Network { nodes: Map(), names: [], graph: Graph.new() } }
 
 // Adds a service whose vehicles arrive at random. If it's refused, the network is unchanged.
 pub fn Network.add_service(
@@ -69,6 +78,7 @@ fn Network.find_or_add_node(edit self, name: Str) -> Size {
   if @nodes.get(name) is some(node) { return node }
   node = @graph.add_node()
   @nodes[name] = node
+  @names.push(name)
   node
 }
 
@@ -76,4 +86,47 @@ fn in_minutes(time: Duration) -> Fraction {
   require time >= 0s
 
   Fraction(time.micros(), 1m.micros())
+}
+
+fn Network.node(self, name: Str) -> Size fails UnknownNode {
+  @nodes.get(name) else fail UnknownNode { name }
+}
+
+// Which edges to accept at every node, on the way to one destination. It doesn't see edges that are
+// added to its network afterward.
+pub type Strategy { network: Network, plan: Plan, accepted: List<List<EdgeId>> }
+
+// An edge to accept, where it leads, and the chance that it's the one that the traveler leaves by.
+pub data Choice { edge: EdgeId, to: Text, chance: Fraction }
+
+// Finds the strategy that has the least expected time from every node.
+pub fn Network.strategy_to(self, destination: Str) -> Strategy fails UnknownNode {
+  plan = search.best_plan(@graph, @node(destination))
+  Strategy { network: self, accepted: plan.accepted_edges(@graph), plan }
+}
+
+// Returns the expected time to the destination, waits included, or none if there's no way there.
+pub fn Strategy.expected_minutes(self, from: Str) -> Fraction? fails UnknownNode {
+  @plan.outlooks[@network.node(from)]?.minutes
+}
+
+// Returns the expected wait at just this node, or none if there's no way to the destination.
+pub fn Strategy.wait_minutes(self, at: Str) -> Fraction? fails UnknownNode {
+  @plan.outlooks[@network.node(at)]?.wait
+}
+
+// Returns the chance that a traveler who is where this edge starts leaves by it.
+pub fn Strategy.chance(self, edge: EdgeId) -> Fraction {
+  require edge < @plan.chances.size
+
+  @plan.chances[edge]
+}
+
+// Returns the edges to accept at a node, in the order in which they were added: either one walk, or
+// services of which the traveler boards the first to come. There are none at the destination, or
+// where there's no way to it.
+pub fn Strategy.choices(self, at: Str) -> List<Choice> fails UnknownNode {
+  @accepted[@network.node(at)].map(edge => {
+    Choice { edge, to: @network.names[@network.graph.edges[edge].to], chance: @chance(edge) }
+  })
 }

@@ -1,0 +1,112 @@
+// The method of Spiess and Florian (1989).
+//
+// Like Dijkstra's algorithm, it works backward from the destination in order of time. Once a node's
+// time is final, the node is *settled*, and each edge into it is offered to the node where that
+// edge starts. A node accepts every offer that comes up before its own expected time does, since
+// such an offer beats or ties waiting for the services that it has so far.
+import ./fraction { Fraction }
+import ./graph { Graph }
+import ./plan { Outlook, Plan }
+
+// An event's minutes are the time to the destination, by that edge or from that node.
+type Event { minutes: Fraction, action: Action }
+type Action = offer(Size) | settle(Size)
+
+// The services that a node has accepted so far. Its expected time is `weighted_minutes` divided by
+// `frequency`.
+type Accepted {
+  services: List<(Size, Fraction)> = [],  // Each has its edge and its frequency.
+  frequency: Fraction = Fraction(0),
+  weighted_minutes: Fraction = Fraction(1),  // Each service adds its frequency times its time.
+}
+
+type Search {
+  incoming: List<List<Size>>,
+  accepted: List<Accepted>,
+  events: Heap<Event> = Heap(),
+  settled_count: Size = 0,
+  plan: Plan,
+}
+
+pub fn best_plan(graph: Graph, destination: Size) -> Plan {
+  require destination < graph.node_count
+
+  var search = Search.new(graph, destination)
+  search.settle(graph, destination, Fraction(0), Fraction(0))
+  while search.events.pop(comes_first) is some(event) {
+    match event.action {
+      :offer(edge) => search.offer(graph, edge, event.minutes)
+      :settle(node) => search.stop_accepting(graph, node, event.minutes)
+    }
+  }
+
+  take search.plan
+}
+
+fn Search.new(graph: Graph, destination: Size) -> Search {
+  var incoming = List.filled(graph.node_count, List<Size>())
+  for id, edge in graph.edges { incoming[edge.to].push(id) }
+
+  plan = Plan {
+    destination,
+    outlooks: List<Outlook?>.filled(graph.node_count, none),
+    chances: List.filled(graph.edges.size, Fraction(0)),
+  }
+
+  Search { incoming, accepted: List.filled(graph.node_count, Accepted {}), plan }
+}
+
+// At equal times, offers go before nodes are settled, so that ties are accepted.
+fn comes_first(a: Event, b: Event) -> Bool {
+  order = a.minutes.compare(b.minutes)
+  if order != 0 { order < 0 } else { a.action.tie_break() < b.action.tie_break() }
+}
+
+fn Action.tie_break(self) -> (Int, Int) {
+  match self {
+    :offer(edge) => (0, edge)
+    :settle(node) => (1, node)
+  }
+}
+
+fn Search.is_settled(self, node: Size) -> Bool { @plan.outlooks[node] is not none }
+
+fn Search.offer(edit self, graph: Graph, id: Size, minutes: Fraction) {
+  edge = graph.edges[id]
+  if @is_settled(edge.from) { return }
+  match edge.mode {
+    // Nobody waits for a service once there's a walk that's as good, and no later offer is better.
+    :walk => {
+      @plan.chances[id] = Fraction(1)
+      @settle(graph, edge.from, minutes, Fraction(0))
+    }
+    :service(frequency) => if not frequency.is_zero() {
+      edit accepted = @accepted[edge.from]
+      accepted.services.push((id, frequency))
+      accepted.frequency = accepted.frequency.add(frequency)
+      accepted.weighted_minutes = accepted.weighted_minutes.add(frequency.mul(minutes))
+      expected = accepted.weighted_minutes.mul(accepted.frequency.inverse())
+      @events.push(Event { minutes: expected, action: :settle(edge.from) }, comes_first)
+    }
+  }
+}
+
+// A node has one of these events for each service that it accepted. Its time only ever falls, so
+// the first to come up is the right one.
+fn Search.stop_accepting(edit self, graph: Graph, node: Size, minutes: Fraction) {
+  if @is_settled(node) { return }
+  wait = @accepted[node].frequency.inverse()
+  for (id, frequency) in @accepted[node].services { @plan.chances[id] = frequency.mul(wait) }
+  @settle(graph, node, minutes, wait)
+}
+
+fn Search.settle(edit self, graph: Graph, node: Size, minutes: Fraction, take wait: Fraction) {
+  @plan.outlooks[node] = Outlook { minutes, wait, rank: @settled_count }
+  @settled_count += 1
+  @accepted[node] = Accepted {}
+  for id in @incoming[node] {
+    edge = graph.edges[id]
+    if @is_settled(edge.from) { continue }
+    @events.push(Event { minutes: edge.minutes.add(minutes), action: :offer(id) }, comes_first)
+  }
+}
