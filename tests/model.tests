@@ -1,0 +1,102 @@
+// A slow and obvious model, with arithmetic of its own. It knows nothing of the method of Spiess
+// and Florian, and just tries every set of services at every node.
+import big { Nat }
+import hyperpath { Fraction }
+import ./samples { Link, node_count }
+
+pub data Exact { top: Nat, bottom: Nat }
+
+pub fn exact(top: Int, bottom: Int = 1) -> Exact {
+  lowest(Nat.from_u64(u64(top)), Nat.from_u64(u64(bottom)))
+}
+
+pub fn exact_of(fraction: Fraction) -> Exact { lowest(fraction.numerator, fraction.denominator) }
+
+fn lowest(top: Nat, bottom: Nat) -> Exact {
+  common = top.gcd(bottom)
+  Exact {
+    top: top.div_rem(common)?.quotient else panic("divided by zero"),
+    bottom: bottom.div_rem(common)?.quotient else panic("divided by zero"),
+  }
+}
+
+pub fn Exact.plus(self, other: Exact) -> Exact {
+  lowest(@top.mul(other.bottom).add(other.top.mul(@bottom)), @bottom.mul(other.bottom))
+}
+
+pub fn Exact.times(self, other: Exact) -> Exact {
+  lowest(@top.mul(other.top), @bottom.mul(other.bottom))
+}
+
+pub fn Exact.at_most(self, other: Exact) -> Bool {
+  @top.mul(other.bottom).compare(other.top.mul(@bottom)) <= 0
+}
+
+// A service, with its time all the way to the destination.
+pub data Ride { edge: Size, departures: Int, minutes: Exact }
+
+// The services from a node that do run, and that lead to a node with a time.
+pub fn rides_from(links: [Link], times: [Exact?], node: Int) -> List<Ride> {
+  var rides = List<Ride>()
+  for edge, link in links {
+    if link.from == node and link.departures is some(departures) and departures > 0 {
+      onward = times[link.to] else continue
+      rides.push(Ride { edge, departures, minutes: exact(link.minutes).plus(onward) })
+    }
+  }
+
+  rides
+}
+
+// The expected time if one boards whichever of these comes first, or none if there are none.
+pub fn first_to_come(rides: [Ride]) -> Exact? {
+  departures = rides.sum(ride => ride.departures)
+  if departures == 0 { return none }
+  var time = exact(6, departures)
+  for ride in rides {
+    time = time.plus(exact(ride.departures, departures).times(ride.minutes))
+  }
+
+  time
+}
+
+// Each round allows journeys of one more edge.
+pub fn best_times(links: [Link], destination: Int) -> List<Exact?> {
+  var times = List<Exact?>.filled(node_count, none)
+  times[destination] = exact(0)
+  loop {
+    next = List.filled_by(node_count, node => best_from(links, times, node))
+    if next == times { return times }
+    times = next
+  }
+}
+
+fn best_from(links: [Link], times: [Exact?], node: Int) -> Exact? {
+  var options = List<Exact?>()
+  for link in links {
+    if link.from == node and link.departures is none {
+      options.push(times[link.to].map(onward => exact(link.minutes).plus(onward)))
+    }
+  }
+
+  // Copies of one service count as a single, more frequent one, which keeps the sets few.
+  var sets: List<List<Ride>> = [[]]
+  for _, copies in rides_from(links, times, node).group_by(ride => "{ride.minutes}") {
+    sets.append(sets.map(set => set + copies))
+  }
+
+  for set in sets { options.push(first_to_come(set)) }
+
+  var best = times[node]
+  for option in options {
+    if is_no_worse(option, best) { best = option }
+  }
+
+  best
+}
+
+// None stands for never arriving.
+pub fn is_no_worse(time: Exact?, other: Exact?) -> Bool {
+  limit = other else return true
+  time is some(minutes) and minutes.at_most(limit)
+}
