@@ -2,6 +2,7 @@
 
 pub module
 
+import ./core/flow
 import ./core/fraction
 import ./core/graph { Edge, Graph, Mode }
 import ./core/plan { Plan }
@@ -129,4 +130,38 @@ pub fn Strategy.choices(self, at: Str) -> List<Choice> fails UnknownNode {
   @accepted[@network.node(at)].map(edge => {
     Choice { edge, to: @network.names[@network.graph.edges[edge].to], chance: @chance(edge) }
   })
+}
+
+// Expected numbers of travelers, which needn't be whole. `by_edge` is indexed by EdgeId. `by_node`
+// has every node, and counts all who start there, pass through or arrive.
+pub data Spread { by_edge: List<Fraction>, by_node: Map<Text, Fraction> }
+
+// Each case holds the name of the origin.
+pub type BadOrigin = negative_travelers(Text) | cut_off(Text)
+
+BadOrigin is Shown {
+  fn text(self) -> Text {
+    match self {
+      :negative_travelers(name) => "a negative number of travelers can't set out from {name}"
+      :cut_off(name) => "travelers from {name} have no way to the destination"
+    }
+  }
+}
+
+// Works out how travelers spread over the network, given pairs of an origin and the number who set
+// out from it. An origin may be listed more than once. It fails if anybody couldn't arrive, since
+// leaving them out would understate the demand.
+pub fn Strategy.spread(self, travelers: [(Str, Int)]) -> Spread fails UnknownNode | BadOrigin {
+  var starting = List.filled(@network.graph.node_count, Fraction(0))
+  for (origin, count) in travelers {
+    node = @network.node(origin)
+    if count < 0 { fail BadOrigin.negative_travelers(origin) }
+    if count > 0 and @plan.outlooks[node] is none { fail BadOrigin.cut_off(origin) }
+    starting[node] = starting[node].add(Fraction(count))
+  }
+
+  flow.Flow { nodes, edges } = flow.follow(@network.graph, @plan, starting)
+  var by_node = Map<Text, Fraction>()
+  for node, count in take nodes { by_node[@network.names[node]] = count }
+  Spread { by_edge: edges, by_node }
 }
