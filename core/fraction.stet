@@ -18,7 +18,8 @@ pub Fraction is Shown {
 pub fn Fraction.new(numerator: Int, denominator: Int = 1) -> Fraction {
   require numerator >= 0, denominator > 0
 
-  reduced(Nat.from_u64(u64(numerator)), Nat.from_u64(u64(denominator)))
+  parts = cancel(Nat.from_u64(u64(numerator)), Nat.from_u64(u64(denominator)))
+  Fraction { numerator: parts.left, denominator: parts.right }
 }
 
 pub fn Fraction.is_zero(self) -> Bool { @numerator.is_zero() }
@@ -28,13 +29,20 @@ pub fn Fraction.compare(self, other: Fraction) -> Int {
   @numerator.mul(other.denominator).compare(other.numerator.mul(@denominator))
 }
 
+// Finding the common divisor of two long numbers is by far the slowest step here. So `add` and
+// `mul` cancel before they multiply (Knuth, 4.5.1), which avoids that whenever either fraction is
+// short.
 pub fn Fraction.add(self, other: Fraction) -> Fraction {
-  numerator = @numerator.mul(other.denominator).add(other.numerator.mul(@denominator))
-  reduced(numerator, @denominator.mul(other.denominator))
+  // Whatever the sum has in common with its denominator is a factor of both denominators.
+  parts = cancel(@denominator, other.denominator)
+  sum = cancel(@numerator.mul(parts.right).add(other.numerator.mul(parts.left)), parts.common)
+  Fraction { numerator: sum.left, denominator: parts.left.mul(parts.right).mul(sum.right) }
 }
 
 pub fn Fraction.mul(self, other: Fraction) -> Fraction {
-  reduced(@numerator.mul(other.numerator), @denominator.mul(other.denominator))
+  first = cancel(@numerator, other.denominator)
+  second = cancel(other.numerator, @denominator)
+  Fraction { numerator: first.left.mul(second.left), denominator: first.right.mul(second.right) }
 }
 
 // Returns one divided by this fraction.
@@ -59,9 +67,12 @@ pub fn Fraction.to_fixed(self, places: Size) -> Text {
   if places == 0 { digits } else { "{digits[..point]}.{digits[point..]}" }
 }
 
-fn reduced(numerator: Nat, denominator: Nat) -> Fraction {
-  common = numerator.gcd(denominator)
-  Fraction { numerator: divide(numerator, common), denominator: divide(denominator, common) }
+// The greatest common divisor of two numbers, and what's left of each without it.
+type Canceled { common: Nat, left: Nat, right: Nat }
+
+fn cancel(left: Nat, right: Nat) -> Canceled {
+  common = left.gcd(right)
+  Canceled { left: divide(left, common), right: divide(right, common), common }
 }
 
 fn divide(multiple: Nat, factor: Nat) -> Nat {

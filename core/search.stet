@@ -9,7 +9,7 @@ import ./graph { Graph }
 import ./plan { Outlook, Plan }
 
 // An event's minutes are the time to the destination, by that edge or from that node.
-type Event { minutes: Fraction, action: Action }
+type Event { minutes: Fraction, nearest_float: F64, action: Action }
 type Action = offer(Size) | settle(Size)
 
 // The services that a node has accepted so far. Its expected time is `weighted_minutes` divided by
@@ -56,8 +56,14 @@ fn Search.new(graph: Graph, destination: Size) -> Search {
   Search { incoming, accepted: List.filled(graph.node_count, Accepted {}), plan }
 }
 
+fn Search.schedule(edit self, take minutes: Fraction, action: Action) {
+  @events.push(Event { nearest_float: minutes.to_float(), minutes, action }, comes_first)
+}
+
 // At equal times, offers go before nodes are settled, so that ties are accepted.
 fn comes_first(a: Event, b: Event) -> Bool {
+  // Rounding can make two times equal, but never swaps them.
+  if a.nearest_float != b.nearest_float { return a.nearest_float < b.nearest_float }
   order = a.minutes.compare(b.minutes)
   if order != 0 { order < 0 } else { a.action.tie_break() < b.action.tie_break() }
 }
@@ -86,7 +92,7 @@ fn Search.offer(edit self, graph: Graph, id: Size, minutes: Fraction) {
       accepted.frequency = accepted.frequency.add(frequency)
       accepted.weighted_minutes = accepted.weighted_minutes.add(frequency.mul(minutes))
       expected = accepted.weighted_minutes.mul(accepted.frequency.inverse())
-      @events.push(Event { minutes: expected, action: :settle(edge.from) }, comes_first)
+      @schedule(expected, :settle(edge.from))
     }
   }
 }
@@ -104,9 +110,9 @@ fn Search.settle(edit self, graph: Graph, node: Size, minutes: Fraction, take wa
   @plan.outlooks[node] = Outlook { minutes, wait, rank: @settled_count }
   @settled_count += 1
   @accepted[node] = Accepted {}
-  for id in @incoming[node] {
+  for id in copy @incoming[node] {
     edge = graph.edges[id]
     if @is_settled(edge.from) { continue }
-    @events.push(Event { minutes: edge.minutes.add(minutes), action: :offer(id) }, comes_first)
+    @schedule(edge.minutes.add(minutes), :offer(id))
   }
 }

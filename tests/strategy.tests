@@ -115,3 +115,11 @@ test "the longest times and the most extreme frequencies don't overflow" {
   wait = Fraction(1, Int.max_value()).mul(Fraction(1, 60_000_000))
   expect network.strategy_to("C").expected_minutes("A") == Fraction(3 << 60, 60_000_000).add(wait)
 }
+
+test "two times that round to the same float are still told apart" {
+  long = (1 << 59) * 1us
+  var network = Network.new()
+  network.add_walk("A", "B", long + 1us)
+  network.add_walk("A", "B", long)
+  expect advice(network.strategy_to("B"), "A") == "1: 1"
+}
