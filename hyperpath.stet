@@ -2,6 +2,7 @@
 
 pub module
 
+import ./core/check
 import ./core/flow
 import ./core/fraction
 import ./core/graph { Edge, Graph, Mode }
@@ -103,6 +104,7 @@ pub data Choice { edge: EdgeId, to: Text, chance: Fraction }
 // Finds the strategy that has the least expected time from every node.
 pub fn Network.strategy_to(self, destination: Str) -> Strategy fails UnknownNode {
   plan = search.best_plan(@graph, @node(destination))
+  if not check.confirms(@graph, plan) { panic("the search finds the best plan") }
   Strategy { network: self, accepted: plan.accepted_edges(@graph), plan }
 }
 
