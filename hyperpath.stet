@@ -8,9 +8,13 @@ import ./core/fraction
 import ./core/graph { Edge, Graph, Mode }
 import ./core/plan { Plan }
 import ./core/search
+import ./core/ratio
 
 // Times, chances and numbers of travelers are all exact fractions.
 pub type Fraction = fraction.Fraction
+
+// A Fraction's `value()`, for claims.
+pub type Ratio = ratio.Ratio
 
 // Edges are numbered from 0, in the order in which they were added to their network.
 pub type EdgeId = Size

@@ -1,6 +1,9 @@
 // Exact fractions of any size. Ties have to be seen as ties, and chances have to add up to exactly
 // one, so nothing here is rounded until a caller asks for a float or for decimals.
+part proofs/fraction
+
 import big { Nat }
+import ./ratio { Ratio, quotient, whole }
 
 // A fraction that isn't negative. It's kept in lowest terms, so `==` compares values.
 pub type Fraction { pub readonly numerator: Nat, pub readonly denominator: Nat }
@@ -15,17 +18,39 @@ pub Fraction is Shown {
   }
 }
 
+// The number that this fraction stands for, in claims.
+pub spec fn Fraction.value(self) -> Ratio {
+  opaque
+
+  claim result.is_quotient(@numerator.value(), @denominator.value())
+  claim result.top >= 0
+
+  quotient(@numerator.value(), @denominator.value())
+}
+
 pub fn Fraction.new(numerator: Int, denominator: Int = 1) -> Fraction {
   require numerator >= 0, denominator > 0
+  claim result.value() == quotient(numerator, denominator) by {
+    is_made_of(result, numerator, denominator)
+  }
 
   parts = cancel(Nat.from_u64(u64(numerator)), Nat.from_u64(u64(denominator)))
   Fraction { numerator: parts.left, denominator: parts.right }
 }
 
-pub fn Fraction.is_zero(self) -> Bool { @numerator.is_zero() }
+pub fn Fraction.is_zero(self) -> Bool {
+  claim result == (@value() == whole(0)) by { zero_test(self) }
+
+  @numerator.is_zero()
+}
 
 // Returns -1, 0 or 1, as this fraction is less than, equal to or greater than the other.
 pub fn Fraction.compare(self, other: Fraction) -> Int {
+  claim (result <= 0) == @value().at_most(other.value())
+  claim (result >= 0) == other.value().at_most(@value())
+
+  proof cross_multiply(self, other)
+
   @numerator.mul(other.denominator).compare(other.numerator.mul(@denominator))
 }
 
@@ -33,6 +58,8 @@ pub fn Fraction.compare(self, other: Fraction) -> Int {
 // `mul` cancel before they multiply (Knuth, 4.5.1), which avoids that whenever either fraction is
 // short.
 pub fn Fraction.add(self, other: Fraction) -> Fraction {
+  claim result.value() == @value().plus(other.value()) by { is_sum(result, self, other) }
+
   // Whatever the sum has in common with its denominator is a factor of both denominators.
   parts = cancel(@denominator, other.denominator)
   sum = cancel(@numerator.mul(parts.right).add(other.numerator.mul(parts.left)), parts.common)
@@ -40,6 +67,8 @@ pub fn Fraction.add(self, other: Fraction) -> Fraction {
 }
 
 pub fn Fraction.mul(self, other: Fraction) -> Fraction {
+  claim result.value() == @value().times(other.value()) by { is_product(result, self, other) }
+
   first = cancel(@numerator, other.denominator)
   second = cancel(other.numerator, @denominator)
   Fraction { numerator: first.left.mul(second.left), denominator: first.right.mul(second.right) }
@@ -48,6 +77,7 @@ pub fn Fraction.mul(self, other: Fraction) -> Fraction {
 // Returns one divided by this fraction.
 pub fn Fraction.inverse(self) -> Fraction {
   require not @is_zero()
+  claim result.numerator == @denominator and result.denominator == @numerator
 
   Fraction { numerator: @denominator, denominator: @numerator }
 }
@@ -71,11 +101,17 @@ pub fn Fraction.to_fixed(self, places: Size) -> Text {
 type Canceled { common: Nat, left: Nat, right: Nat }
 
 fn cancel(left: Nat, right: Nat) -> Canceled {
+  claim result.common.value() > 0
+  claim left.value() == result.left.value() * result.common.value()
+  claim right.value() == result.right.value() * result.common.value()
+
   common = left.gcd(right)
   Canceled { left: divide(left, common), right: divide(right, common), common }
 }
 
 fn divide(multiple: Nat, factor: Nat) -> Nat {
+  claim factor.value() > 0 and multiple.value() == result.value() * factor.value()
+
   division = multiple.div_rem(factor) else panic("a denominator's factor isn't zero")
   if not division.remainder.is_zero() { panic("a common divisor leaves no remainder") }
   division.quotient
