@@ -6,6 +6,7 @@ import ./core/check
 import ./core/flow
 import ./core/fraction
 import ./core/graph { Edge, Graph, Mode }
+import ./core/meaning
 import ./core/plan { Plan }
 import ./core/search
 import ./core/ratio
@@ -101,6 +102,7 @@ fn Network.node(self, name: Str) -> Size fails UnknownNode {
 // Which edges to accept at every node, on the way to one destination. It doesn't see edges that are
 // added to its network afterward.
 pub type Strategy { network: Network, plan: Plan, accepted: List<List<EdgeId>> }
+  claim meaning.is_best(@network.graph, @plan)
 
 // An edge to accept, where it leads, and the chance that it's the one that the traveler leaves by.
 pub data Choice { edge: EdgeId, to: Text, chance: Fraction }

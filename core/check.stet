@@ -2,29 +2,35 @@
 // over the edges and the nodes.
 import ./fraction { Fraction }
 import ./graph { Edge, Graph }
+import ./meaning { Weighting }
 import ./plan { Plan }
-
-// How to weigh a node's edges: each by its chance, or each service that's quicker than the node's
-// expected time by its frequency.
-type Weighting = by_chance | quicker_services
+import ./ratio { whole }
 
 // Sums over a node's edges: of their weights, and of each weight times the minutes to the
 // destination by that edge.
 type Totals { weight: Fraction, minutes: Fraction }
 
 pub fn confirms(graph: Graph, plan: Plan) -> Bool {
-  if plan.outlooks.size != graph.node_count or plan.chances.size != graph.edges.size {
-    return false
-  }
+  claim if result { meaning.is_best(graph, plan) }
 
-  plan.outlooks.get(plan.destination) is some(some(arrival))
+  fits(graph, plan)
+    and plan.outlooks.get(plan.destination) is some(some(arrival))
     and arrival.minutes.is_zero()
     and edges_are_right(graph, plan)
     and times_add_up(graph, plan)
     and no_wait_is_quicker(graph, plan)
 }
 
+fn fits(graph: Graph, plan: Plan) -> Bool {
+  plan.outlooks.size == graph.node_count and plan.chances.size == graph.edges.size
+}
+
 fn edges_are_right(graph: Graph, plan: Plan) -> Bool {
+  require fits(graph, plan)
+  claim if result {
+    every id, edge in graph.edges { edge_is_right(plan, edge, id) }
+  }
+
   for id, edge in graph.edges {
     chance = plan.chances[id]
     if not chance.is_zero() and not may_accept(plan, edge, chance) { return false }
@@ -54,6 +60,13 @@ fn is_shortcut(plan: Plan, edge: Edge) -> Bool {
 }
 
 fn times_add_up(graph: Graph, plan: Plan) -> Bool {
+  require fits(graph, plan)
+  claim if result {
+    every node in 0..graph.node_count {
+      if meaning.is_on_the_way(plan, node) { meaning.adds_up(graph, plan, node) }
+    }
+  }
+
   for node, totals in add_up(graph, plan, :by_chance) {
     if node == plan.destination { continue }
     here = plan.outlooks[node] else continue
@@ -68,6 +81,13 @@ fn times_add_up(graph: Graph, plan: Plan) -> Bool {
 // If waiting for any set of services beat a node's time, so would waiting for the quicker ones.
 // That takes (1 + totals.minutes) / totals.weight.
 fn no_wait_is_quicker(graph: Graph, plan: Plan) -> Bool {
+  require fits(graph, plan)
+  claim if result {
+    every node in 0..graph.node_count {
+      if meaning.reaches(plan, node) { meaning.waiting_is_no_quicker(graph, plan, node) }
+    }
+  }
+
   for node, totals in add_up(graph, plan, :quicker_services) {
     here = plan.outlooks[node] else continue
     if here.minutes.mul(totals.weight).compare(Fraction(1).add(totals.minutes)) > 0 { return false }
@@ -77,9 +97,20 @@ fn no_wait_is_quicker(graph: Graph, plan: Plan) -> Bool {
 }
 
 fn add_up(graph: Graph, plan: Plan, weighting: Weighting) -> List<Totals> {
+  require fits(graph, plan)
+  claim result.size == graph.node_count
+  claim every node, totals in result {
+    totals.value() == meaning.sums_at(graph.edges, plan, weighting, node, graph.edges.size)
+  }
+
   var totals = List.filled(graph.node_count, Totals { weight: Fraction(0), minutes: Fraction(0) })
   for id, edge in graph.edges {
-    if share_of(plan, edge, plan.chances[id], weighting) is some(share) {
+    invariant totals.size == graph.node_count
+    invariant every node, each in totals {
+      each.value() == meaning.sums_at(graph.edges, plan, weighting, node, id)
+    }
+
+    if share_of(plan, edge, id, weighting) is some(share) {
       so_far = totals[edge.from]
       totals[edge.from] = Totals {
         weight: so_far.weight.add(share.weight),
@@ -92,19 +123,40 @@ fn add_up(graph: Graph, plan: Plan, weighting: Weighting) -> List<Totals> {
 }
 
 // What an edge adds to the totals of the node where it starts, if anything.
-fn share_of(plan: Plan, edge: Edge, chance: Fraction, weighting: Weighting) -> Totals? {
-  here = try plan.outlooks[edge.from]
+fn share_of(plan: Plan, edge: Edge, id: Size, weighting: Weighting) -> Totals? {
+  spec weight = meaning.weight_of(plan, weighting, edge, id)
+
+  claim (result is none) == (weight == whole(0))
+  claim if result is some(share) {
+    share.weight.value() == weight
+      and share.minutes.value() == weight.times(meaning.minutes_by(plan, edge))
+  }
+
   there = try plan.outlooks[edge.to]
   match weighting {
     :by_chance => {
+      chance = plan.chances[id]
       if chance.is_zero() { return none }
       Totals { weight: chance, minutes: chance.mul(edge.minutes.add(there.minutes)) }
     }
     :quicker_services => {
       :service(frequency) = edge.mode else return none
+      here = try plan.outlooks[edge.from]
       minutes = edge.minutes.add(there.minutes)
-      if minutes.compare(here.minutes) >= 0 { return none }
+      if frequency.is_zero() or minutes.compare(here.minutes) >= 0 { return none }
       Totals { weight: frequency, minutes: frequency.mul(minutes) }
     }
   }
+}
+
+spec fn Totals.value(self) -> meaning.Sums {
+  meaning.Sums { weight: @weight.value(), minutes: @minutes.value() }
+}
+
+spec fn edge_is_right(plan: Plan, edge: Edge, id: Int) -> Bool {
+  meaning.is_no_shortcut(plan, edge)
+    and if meaning.accepts(plan, id) {
+      meaning.can_be_taken(plan, edge, id)
+        and meaning.minutes_by(plan, edge).at_most(meaning.minutes_from(plan, edge.from))
+    }
 }
