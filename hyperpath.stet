@@ -47,10 +47,21 @@ UnknownNode is Shown {
 }
 
 // Named nodes, joined by one-way edges. A node exists once an edge has named it.
-pub type Network { nodes: Map<Text, Size>, names: List<Text>, graph: Graph }
-  claim every _, node in @nodes { node < @graph.node_count }
+pub type Network {
+  internal readonly nodes: Map<Text, Size>,
+  names: List<Text>,
+  internal readonly graph: Graph,
+}
+  claim @names.size == @graph.node_count
+  claim every name, node in @nodes { node < @names.size and @names[node] == name }
 
 pub fn Network.new() -> Network { Network { nodes: Map(), names: [], graph: Graph.new() } }
+
+// Whether this network has all of the other's nodes and edges, with the same numbers.
+pub spec fn Network.includes(self, other: Network) -> Bool {
+  other.graph.edges.is_prefix_of(@graph.edges)
+    and every name, node in other.nodes { @nodes.get(name) == node }
+}
 
 // Adds a service whose vehicles arrive at random. If it's refused, the network is unchanged.
 pub fn Network.add_service(
@@ -60,6 +71,8 @@ pub fn Network.add_service(
   travel_time: Duration,
   frequency: Frequency,
 ) -> ignorable EdgeId fails BadEdge {
+  claim @includes(old self)
+
   if frequency.departures < 0 { fail :negative_departures }
   if frequency.period <= 0s { fail :period_not_positive }
   per_minute = Fraction(frequency.departures).mul(in_minutes(frequency.period).inverse())
@@ -101,7 +114,7 @@ fn Network.node(self, name: Str) -> Size fails UnknownNode {
 
 // Which edges to accept at every node, on the way to one destination. It doesn't see edges that are
 // added to its network afterward.
-pub type Strategy { network: Network, plan: Plan, accepted: List<List<EdgeId>> }
+pub type Strategy { network: Network, internal readonly plan: Plan, accepted: List<List<EdgeId>> }
   claim meaning.is_best(@network.graph, @plan)
 
 // An edge to accept, where it leads, and the chance that it's the one that the traveler leaves by.
