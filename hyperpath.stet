@@ -27,6 +27,23 @@ pub fn once_every(period: Duration) -> Frequency { Frequency { departures: 1, pe
 
 pub fn per_hour(departures: Int) -> Frequency { Frequency { departures, period: 1h } }
 
+fn Frequency.per_minute(self) -> Fraction {
+  require @departures >= 0, @period > 0s
+  claim result.value().is_quotient(@departures * 1m.micros(), @period.micros())
+
+  departures = Fraction(@departures)
+  periods = Fraction(1m.micros(), @period.micros())
+  proof ratio.product_of_quotients(
+    departures.value(),
+    @departures,
+    1,
+    periods.value(),
+    1m.micros(),
+    @period.micros(),
+  )
+  departures.mul(periods)
+}
+
 pub type BadEdge = negative_travel_time | negative_departures | period_not_positive
 
 BadEdge is Shown {
@@ -57,12 +74,6 @@ pub type Network {
 
 pub fn Network.new() -> Network { Network { nodes: Map(), names: [], graph: Graph.new() } }
 
-// Whether this network has all of the other's nodes and edges, with the same numbers.
-pub spec fn Network.includes(self, other: Network) -> Bool {
-  other.graph.edges.is_prefix_of(@graph.edges)
-    and every name, node in other.nodes { @nodes.get(name) == node }
-}
-
 // Adds a service whose vehicles arrive at random. If it's refused, the network is unchanged.
 pub fn Network.add_service(
   edit self,
@@ -71,12 +82,21 @@ pub fn Network.add_service(
   travel_time: Duration,
   frequency: Frequency,
 ) -> ignorable EdgeId fails BadEdge {
-  claim @includes(old self)
+  claim fails == (travel_time < 0s or frequency.departures < 0 or frequency.period <= 0s)
+  claim if fails {
+    identical(self, old self)
+  } else {
+    @gained(old self, result, from, to, travel_time)
+  }
+
+  claim if succeeds {
+    @graph.edges[result].mode is :service(rate)
+      and rate.value().is_quotient(frequency.departures * 1m.micros(), frequency.period.micros())
+  }
 
   if frequency.departures < 0 { fail :negative_departures }
   if frequency.period <= 0s { fail :period_not_positive }
-  per_minute = Fraction(frequency.departures).mul(in_minutes(frequency.period).inverse())
-  @add_edge(from, to, travel_time, :service(per_minute))
+  @add_edge(from, to, travel_time, :service(frequency.per_minute()))
 }
 
 // Adds an edge that's always available, such as a footpath, or staying aboard to the next stop. If
@@ -114,7 +134,11 @@ fn Network.node(self, name: Str) -> Size fails UnknownNode {
 
 // Which edges to accept at every node, on the way to one destination. It doesn't see edges that are
 // added to its network afterward.
-pub type Strategy { network: Network, internal readonly plan: Plan, accepted: List<List<EdgeId>> }
+pub type Strategy {
+  internal readonly network: Network,
+  internal readonly plan: Plan,
+  accepted: List<List<EdgeId>>,
+}
   claim meaning.is_best(@network.graph, @plan)
 
 // An edge to accept, where it leads, and the chance that it's the one that the traveler leaves by.
@@ -122,6 +146,11 @@ pub data Choice { edge: EdgeId, to: Text, chance: Fraction }
 
 // Finds the strategy that has the least expected time from every node.
 pub fn Network.strategy_to(self, destination: Str) -> Strategy fails UnknownNode {
+  claim succeeds == @nodes.has(destination)
+  claim if succeeds {
+    identical(result.network, self) and result.plan.destination == @nodes[destination]
+  }
+
   plan = search.best_plan(@graph, @node(destination))
   if not check.confirms(@graph, plan) { panic("the search finds the best plan") }
   Strategy { network: self, accepted: plan.accepted_edges(@graph), plan }
@@ -185,4 +214,29 @@ pub fn Strategy.spread(self, travelers: [(Str, Int)]) -> Spread fails UnknownNod
   var by_node = Map<Text, Fraction>()
   for node, count in take nodes { by_node[@network.names[node]] = count }
   Spread { by_edge: edges, by_node }
+}
+
+// The claims above are written in terms of these definitions, which are never compiled.
+
+// Whether this network has all of the other's nodes and edges, with the same numbers.
+pub spec fn Network.includes(self, other: Network) -> Bool {
+  other.graph.edges.is_prefix_of(@graph.edges)
+    and every name, node in other.nodes { @nodes.get(name) == node }
+}
+
+// Whether this network is the earlier one with just this edge added.
+spec fn Network.gained(
+  self,
+  earlier: Network,
+  id: Int,
+  from: Str,
+  to: Str,
+  time: Duration,
+) -> Bool {
+  @includes(earlier)
+    and id == earlier.graph.edges.size
+    and @graph.edges.size == id + 1
+    and @nodes.get(from) == @graph.edges[id].from
+    and @nodes.get(to) == @graph.edges[id].to
+    and @graph.edges[id].minutes.value() == ratio.quotient(time.micros(), 1m.micros())
 }
