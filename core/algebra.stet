@@ -4,47 +4,22 @@ import ./ratio {
   Ratio, order_of_quotients, product_of_quotients, same_value, sum_of_quotients, whole,
 }
 
-proof fn sum_parts(x: Ratio, y: Ratio) {
-  claim x.plus(y).is_quotient(x.top * y.bottom + y.top * x.bottom, x.bottom * y.bottom)
-
-  sum_of_quotients(x, x.top, x.bottom, y, y.top, y.bottom)
-}
-
-proof fn product_parts(x: Ratio, y: Ratio) {
-  claim x.times(y).is_quotient(x.top * y.top, x.bottom * y.bottom)
-
-  product_of_quotients(x, x.top, x.bottom, y, y.top, y.bottom)
-}
-
 pub proof fn zero_and_one(x: Ratio) {
   claim x.plus(whole(0)) == x and x.times(whole(1)) == x
   claim x.times(whole(0)) == whole(0)
 
-  sum_of_quotients(x, x.top, x.bottom, whole(0), 0, 1)
-  product_of_quotients(x, x.top, x.bottom, whole(1), 1, 1)
-  product_of_quotients(x, x.top, x.bottom, whole(0), 0, 1)
   same_value(x.plus(whole(0)), x, x.top, x.bottom)
   same_value(x.times(whole(1)), x, x.top, x.bottom)
-  same_value(x.times(whole(0)), whole(0), 0, x.bottom)
 }
 
 pub proof fn commute(x: Ratio, y: Ratio) {
   claim x.plus(y) == y.plus(x) and x.times(y) == y.times(x)
-
-  sum_parts(x, y)
-  sum_parts(y, x)
-  same_value(x.plus(y), y.plus(x), x.top * y.bottom + y.top * x.bottom, x.bottom * y.bottom)
-  product_parts(x, y)
-  product_parts(y, x)
-  same_value(x.times(y), y.times(x), x.top * y.top, x.bottom * y.bottom)
 }
 
 pub proof fn regroup_sum(x: Ratio, y: Ratio, z: Ratio) {
   claim x.plus(y).plus(z) == x.plus(y.plus(z))
 
   (a, b, c, d, e, f) = (x.top, x.bottom, y.top, y.bottom, z.top, z.bottom)
-  sum_parts(x, y)
-  sum_parts(y, z)
   sum_of_quotients(x.plus(y), a * d + c * b, b * d, z, e, f)
   sum_of_quotients(x, a, b, y.plus(z), c * f + e * d, d * f)
   same_value(x.plus(y).plus(z), x.plus(y.plus(z)), a * d * f + c * b * f + e * b * d, b * d * f)
@@ -54,8 +29,6 @@ pub proof fn regroup_product(x: Ratio, y: Ratio, z: Ratio) {
   claim x.times(y).times(z) == x.times(y.times(z))
 
   (a, b, c, d, e, f) = (x.top, x.bottom, y.top, y.bottom, z.top, z.bottom)
-  product_parts(x, y)
-  product_parts(y, z)
   product_of_quotients(x.times(y), a * c, b * d, z, e, f)
   product_of_quotients(x, a, b, y.times(z), c * e, d * f)
   same_value(x.times(y).times(z), x.times(y.times(z)), a * c * e, b * d * f)
@@ -65,9 +38,6 @@ pub proof fn distribute(x: Ratio, y: Ratio, z: Ratio) {
   claim x.times(y.plus(z)) == x.times(y).plus(x.times(z))
 
   (a, b, c, d, e, f) = (x.top, x.bottom, y.top, y.bottom, z.top, z.bottom)
-  sum_parts(y, z)
-  product_parts(x, y)
-  product_parts(x, z)
   product_of_quotients(x, a * b, b * b, y.plus(z), c * f + e * d, d * f)
   sum_of_quotients(x.times(y), a * c, b * d, x.times(z), a * e, b * f)
   same_value(
@@ -77,8 +47,6 @@ pub proof fn distribute(x: Ratio, y: Ratio, z: Ratio) {
     b * b * d * f,
   )
 }
-
-pub proof fn order_is_total(x: Ratio, y: Ratio) { claim x.at_most(y) or y.at_most(x) }
 
 pub proof fn order_is_transitive(x: Ratio, y: Ratio, z: Ratio) {
   require x.at_most(y), y.at_most(z)
@@ -90,12 +58,7 @@ pub proof fn adding_keeps_order(x: Ratio, y: Ratio, extra: Ratio) {
   claim extra.plus(x).at_most(extra.plus(y)) == x.at_most(y)
 
   (a, b, c, d, e, f) = (x.top, x.bottom, y.top, y.bottom, extra.top, extra.bottom)
-  sum_parts(x, extra)
-  sum_parts(y, extra)
-  order_of_quotients(x, a, b, y, c, d)
   order_of_quotients(x.plus(extra), a * f + e * b, b * f, y.plus(extra), c * f + e * d, d * f)
-  commute(x, extra)
-  commute(y, extra)
 }
 
 pub proof fn multiplying_keeps_order(factor: Ratio, x: Ratio, y: Ratio) {
@@ -103,9 +66,6 @@ pub proof fn multiplying_keeps_order(factor: Ratio, x: Ratio, y: Ratio) {
   claim factor.times(x).at_most(factor.times(y))
 
   (a, b, c, d, e, f) = (x.top, x.bottom, y.top, y.bottom, factor.top, factor.bottom)
-  product_parts(factor, x)
-  product_parts(factor, y)
-  order_of_quotients(x, a, b, y, c, d)
   order_of_quotients(factor.times(x), e * a, f * b, factor.times(y), e * c, f * d)
 }
 
@@ -115,15 +75,11 @@ pub proof fn add_inequalities(a: Ratio, b: Ratio, c: Ratio, d: Ratio) {
 
   adding_keeps_order(a, b, c)
   adding_keeps_order(c, d, b)
-  order_is_transitive(a.plus(c), b.plus(c), b.plus(d))
 }
 
 pub proof fn swap_middle(a: Ratio, b: Ratio, c: Ratio, d: Ratio) {
   claim a.plus(b).plus(c.plus(d)) == a.plus(c).plus(b.plus(d))
 
-  regroup_sum(a, b, c.plus(d))
   regroup_sum(b, c, d)
-  commute(b, c)
   regroup_sum(c, b, d)
-  regroup_sum(a, c, b.plus(d))
 }

@@ -105,7 +105,6 @@ fn add_up(graph: Graph, plan: Plan, weighting: Weighting) -> List<Totals> {
 
   var totals = List.filled(graph.node_count, Totals { weight: Fraction(0), minutes: Fraction(0) })
   for id, edge in graph.edges {
-    invariant totals.size == graph.node_count
     invariant every node, each in totals {
       each.value() == meaning.sums_at(graph.edges, plan, weighting, node, id)
     }

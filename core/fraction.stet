@@ -39,7 +39,7 @@ pub fn Fraction.new(numerator: Int, denominator: Int = 1) -> Fraction {
 }
 
 pub fn Fraction.is_zero(self) -> Bool {
-  claim result == (@value() == whole(0)) by { zero_test(self) }
+  claim result == (@value() == whole(0))
 
   @numerator.is_zero()
 }

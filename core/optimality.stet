@@ -31,10 +31,7 @@ pub proof fn no_plan_is_quicker(graph: Graph, best: Plan, smaller: Graph, other:
   claim is_no_worse(best, other, node)
 
   if not reaches(other, node) { return }
-  if node == other.destination {
-    algebra.order_is_total(whole(0), whole(0))
-    return
-  }
+  if node == other.destination { return }
 
   prove every id, edge in graph.edges {
     if edge.from == node and accepts(other, id) {
@@ -42,7 +39,6 @@ pub proof fn no_plan_is_quicker(graph: Graph, best: Plan, smaller: Graph, other:
     }
   } by {
     if edge.from == node and accepts(other, id) {
-      prove smaller.edges[id] == edge
       no_plan_is_quicker(graph, best, smaller, other, edge.to)
     }
   }
@@ -105,8 +101,6 @@ proof fn compare_sums(edges: [Edge], best: Plan, other: Plan, node: Int, count: 
   (v, w) = (minutes_from(best, node), wait_at(other, node))
   if count <= 0 {
     algebra.zero_and_one(v)
-    algebra.zero_and_one(w)
-    algebra.order_is_total(whole(0).plus(whole(0)), whole(0).plus(whole(0)))
     return
   }
 
@@ -145,7 +139,6 @@ proof fn add_share(edges: [Edge], plan: Plan, weighting: meaning.Weighting, id: 
   algebra.zero_and_one(before.weight)
   algebra.zero_and_one(before.minutes)
   algebra.zero_and_one(minutes_by(plan, edges[id]))
-  algebra.commute(minutes_by(plan, edges[id]), whole(0))
 }
 
 proof fn compare_shares(best: Plan, other: Plan, edge: Edge, id: Int) {
@@ -160,7 +153,6 @@ proof fn compare_shares(best: Plan, other: Plan, edge: Edge, id: Int) {
   (v, w) = (minutes_from(best, edge.from), wait_at(other, edge.from))
   algebra.zero_and_one(w)
   algebra.commute(w, whole(0))
-  algebra.order_is_total(v, minutes_by(best, edge))
   algebra.adding_keeps_order(
     minutes_from(best, edge.to),
     minutes_from(other, edge.to),
@@ -192,20 +184,16 @@ proof fn compare_terms(
     Sums { weight: frequency, minutes: frequency.times(fast) },
   )
 
-  algebra.commute(v, chance)
-  algebra.commute(v, frequency)
   if chance != whole(0) and chance == frequency.times(w) {
-    algebra.commute(frequency, w)
-    algebra.regroup_product(w, frequency, fast)
-    algebra.regroup_product(w, frequency, v)
+    // Both plans count this service, and the other plan's time by it is no better.
     algebra.multiplying_keeps_order(chance, fast, slow)
+    algebra.commute(frequency, w)
+    algebra.regroup_product(w, frequency, v)
     algebra.adding_keeps_order(chance.times(fast), chance.times(slow), chance.times(v))
-    algebra.commute(chance.times(v), chance.times(slow))
   } else {
+    // The edge saves the other plan nothing.
     if chance != whole(0) { algebra.order_is_transitive(v, fast, slow) }
-    weigh(chance, v, slow)
     weigh(frequency, fast, v)
-    algebra.multiplying_keeps_order(w, frequency.times(fast), frequency.times(v))
     algebra.add_inequalities(
       chance.times(v),
       chance.times(slow),
@@ -219,15 +207,7 @@ proof fn weigh(weight: Ratio, x: Ratio, y: Ratio) {
   require weight.top >= 0, weight == whole(0) or x.at_most(y)
   claim weight.times(x).at_most(weight.times(y))
 
-  if weight != whole(0) {
-    algebra.multiplying_keeps_order(weight, x, y)
-  } else {
-    algebra.commute(weight, x)
-    algebra.commute(weight, y)
-    algebra.zero_and_one(x)
-    algebra.zero_and_one(y)
-    algebra.order_is_total(weight, weight)
-  }
+  if weight != whole(0) { algebra.multiplying_keeps_order(weight, x, y) }
 }
 
 proof fn add_comparisons(v: Ratio, w: Ratio, a: Sums, b: Sums, c: Sums, d: Sums) {
@@ -267,5 +247,4 @@ proof fn conclude(v: Ratio, w: Ratio, taken: Sums, quicker: Sums) {
   )
   algebra.regroup_sum(taken.minutes, w, extra)
   algebra.adding_keeps_order(v, taken.minutes.plus(w), extra)
-  algebra.commute(taken.minutes, w)
 }

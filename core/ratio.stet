@@ -49,8 +49,6 @@ proof fn whole_together(a: Int, b: Int, c: Int, d: Int, factor: Int) {
   if c * factor % d == 0 {
     n = c * factor / d
     prove c * factor == n * d
-    prove a * factor * d == n * b * d
-    prove a * factor == n * b
   }
 }
 
@@ -87,8 +85,6 @@ pub proof fn same_value(x: Ratio, y: Ratio, top: Int, bottom: Int) {
   require x.is_quotient(top, bottom), y.is_quotient(top, bottom)
   claim x == y
 
-  prove x.top * y.bottom == y.top * x.bottom
-
   bottom_is_least(x, y)
   bottom_is_least(y, x)
 }
@@ -103,20 +99,14 @@ proof fn bottom_is_least(x: Ratio, y: Ratio) {
 pub proof fn sum_of_quotients(x: Ratio, a: Int, b: Int, y: Ratio, c: Int, d: Int) {
   require x.is_quotient(a, b), y.is_quotient(c, d)
   claim x.plus(y).is_quotient(a * d + c * b, b * d)
-
-  unfold x.plus(y)
 }
 
 pub proof fn product_of_quotients(x: Ratio, a: Int, b: Int, y: Ratio, c: Int, d: Int) {
   require x.is_quotient(a, b), y.is_quotient(c, d)
   claim x.times(y).is_quotient(a * c, b * d)
-
-  unfold x.times(y)
 }
 
 pub proof fn order_of_quotients(x: Ratio, a: Int, b: Int, y: Ratio, c: Int, d: Int) {
   require x.is_quotient(a, b), y.is_quotient(c, d)
   claim x.at_most(y) == (a * d <= c * b)
-
-  unfold x.at_most(y)
 }

@@ -39,16 +39,9 @@ proof fn is_product(product: Fraction, x: Fraction, y: Fraction) {
   ratio.same_value(product.value(), x.value().times(y.value()), top, bottom)
 }
 
-proof fn zero_test(x: Fraction) {
-  claim (x.top() == 0) == (x.value() == whole(0))
-
-  if x.top() == 0 { is_made_of(x, 0, 1) }
-}
-
 proof fn cross_multiply(x: Fraction, y: Fraction) {
   claim x.value().at_most(y.value()) == (x.top() * y.bottom() <= y.top() * x.bottom())
   claim y.value().at_most(x.value()) == (y.top() * x.bottom() <= x.top() * y.bottom())
 
-  ratio.order_of_quotients(x.value(), x.top(), x.bottom(), y.value(), y.top(), y.bottom())
   ratio.order_of_quotients(y.value(), y.top(), y.bottom(), x.value(), x.top(), x.bottom())
 }
