@@ -8,8 +8,8 @@ import ./core/fraction
 import ./core/graph { Edge, Graph, Mode }
 import ./core/meaning
 import ./core/plan { Plan }
-import ./core/search
 import ./core/ratio
+import ./core/search
 
 // Times, chances and numbers of travelers are all exact fractions.
 pub type Fraction = fraction.Fraction
@@ -103,6 +103,15 @@ pub fn Network.add_service(
 // it's refused, the network is unchanged.
 pub fn Network.add_walk(edit self, from: Str, to: Str, travel_time: Duration) -> ignorable EdgeId
     fails BadEdge {
+  claim fails == (travel_time < 0s)
+  claim if fails {
+    identical(self, old self)
+  } else {
+    @gained(old self, result, from, to, travel_time)
+  }
+
+  claim if succeeds { @graph.edges[result].mode is :walk }
+
   @add_edge(from, to, travel_time, :walk)
 }
 
@@ -219,7 +228,7 @@ pub fn Strategy.spread(self, travelers: [(Str, Int)]) -> Spread fails UnknownNod
 // The claims above are written in terms of these definitions, which are never compiled.
 
 // Whether this network has all of the other's nodes and edges, with the same numbers.
-pub spec fn Network.includes(self, other: Network) -> Bool {
+internal spec fn Network.includes(self, other: Network) -> Bool {
   other.graph.edges.is_prefix_of(@graph.edges)
     and every name, node in other.nodes { @nodes.get(name) == node }
 }

@@ -123,3 +123,15 @@ test "two times that round to the same float are still told apart" {
   network.add_walk("A", "B", long)
   expect advice(network.strategy_to("B"), "A") == "1: 1"
 }
+
+test "a refusal says what's wrong" {
+  var network = paper.network(), messages = List<Text>()
+  _ = network.add_walk("A", "B", -1m) catch e { messages.push("{e}") }
+  _ = network.strategy_to("Z") catch e { messages.push("{e}") }
+  _ = network.strategy_to("X").spread([("Y", 1)]) catch e { messages.push("{e}") }
+  expect messages == [
+    "a travel time can't be negative",
+    "the network has no node named Z",
+    "travelers from Y have no way to the destination",
+  ]
+}
