@@ -167,6 +167,11 @@ pub fn Network.strategy_to(self, destination: Str) -> Strategy fails UnknownNode
 
 // Returns the expected time to the destination, waits included, or none if there's no way there.
 pub fn Strategy.expected_minutes(self, from: Str) -> Fraction? fails UnknownNode {
+  claim succeeds == @network.nodes.has(from)
+  claim if succeeds {
+    identical(result, @plan.outlooks[@network.nodes[from]]?.minutes)
+  }
+
   @plan.outlooks[@network.node(from)]?.minutes
 }
 
@@ -178,6 +183,7 @@ pub fn Strategy.wait_minutes(self, at: Str) -> Fraction? fails UnknownNode {
 // Returns the chance that a traveler who is where this edge starts leaves by it.
 pub fn Strategy.chance(self, edge: EdgeId) -> Fraction {
   require edge < @plan.chances.size
+  claim result.value() == meaning.chance_of(@plan, edge)
 
   @plan.chances[edge]
 }
