@@ -46,7 +46,9 @@ A `Fraction` prints as `111/4`, and has `to_float()`, `to_fixed(places)`, `compa
 `inverse`, `numerator` and `denominator`.
 
 These calls fail on a negative time or count, a period that isn't positive, a name that no edge has,
-and travelers who have no way to the destination.
+an id that no edge has, and travelers who have no way to the destination. A strategy only knows the
+network as it was when `strategy_to` was called, so it also refuses a node or an edge that was added
+afterward.
 
 ## The model
 - Services arrive at random, so one that comes every 10 minutes is a wait of 10 minutes on average,

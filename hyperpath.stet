@@ -63,6 +63,13 @@ UnknownNode is Shown {
   fn text(self) -> Text { "the network has no node named {@name}" }
 }
 
+// The network had no edge with this id when the strategy was found.
+pub data UnknownEdge { id: EdgeId }
+
+UnknownEdge is Shown {
+  fn text(self) -> Text { "the network had no edge {@id} when this strategy was found" }
+}
+
 // Named nodes, joined by one-way edges. A node exists once an edge has named it.
 pub type Network {
   internal readonly nodes: Map<Text, Size>,
@@ -180,12 +187,13 @@ pub fn Strategy.wait_minutes(self, at: Str) -> Fraction? fails UnknownNode {
   @plan.outlooks[@network.node(at)]?.wait
 }
 
-// Returns the chance that a traveler who is where this edge starts leaves by it.
-pub fn Strategy.chance(self, edge: EdgeId) -> Fraction {
-  require edge < @plan.chances.size
-  claim result.value() == meaning.chance_of(@plan, edge)
+// Returns the chance that a traveler who is where this edge starts leaves by it. It fails for
+// an edge that was added afterward, since a chance of zero would say that it isn't worth taking.
+pub fn Strategy.chance(self, edge: EdgeId) -> Fraction fails UnknownEdge {
+  claim succeeds == (edge < @network.graph.edges.size)
+  claim if succeeds { result.value() == meaning.chance_of(@plan, edge) }
 
-  @plan.chances[edge]
+  @plan.chances.get(edge) else fail UnknownEdge { id: edge }
 }
 
 // Returns the edges to accept at a node, in the order in which they were added: either one walk, or
@@ -193,7 +201,7 @@ pub fn Strategy.chance(self, edge: EdgeId) -> Fraction {
 // where there's no way to it.
 pub fn Strategy.choices(self, at: Str) -> List<Choice> fails UnknownNode {
   @accepted[@network.node(at)].map(edge => {
-    Choice { edge, to: @network.names[@network.graph.edges[edge].to], chance: @chance(edge) }
+    Choice { edge, to: @network.names[@network.graph.edges[edge].to], chance: @plan.chances[edge] }
   })
 }
 

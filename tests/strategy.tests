@@ -1,5 +1,7 @@
 // Worked examples, which use the package as a caller does.
-import hyperpath { Choice, Fraction, Network, Strategy, UnknownNode, once_every, per_hour }
+import hyperpath {
+  Choice, Fraction, Network, Strategy, UnknownEdge, UnknownNode, once_every, per_hour,
+}
 import ./paper
 
 // Describes a node's choices, as in "0: 1/2, 1: 1/2".
@@ -103,6 +105,18 @@ test "a misspelled name isn't mistaken for a node that's cut off" {
   expect strategy.choices("Z") fails UnknownNode { name: "Z" }
 }
 
+test "a strategy refuses the edges and nodes that were added afterward" {
+  var network = Network.new()
+  early = network.add_walk("A", "B", 5m)
+  strategy = network.strategy_to("B")
+  late = network.add_walk("A", "B", 1m)
+  network.add_walk("C", "B", 1m)
+  expect strategy.chance(early) == Fraction(1)
+  expect strategy.chance(late) fails UnknownEdge { id: 1 }
+  expect strategy.expected_minutes("C") fails UnknownNode { name: "C" }
+  expect network.strategy_to("B").chance(late) == Fraction(1)
+}
+
 test "the longest times and the most extreme frequencies don't overflow" {
   longest = (1 << 60) * 1us
   var network = Network.new()
@@ -127,11 +141,19 @@ test "two times that round to the same float are still told apart" {
 test "a refusal says what's wrong" {
   var network = paper.network(), messages = List<Text>()
   _ = network.add_walk("A", "B", -1m) catch e { messages.push("{e}") }
+  _ = network.add_service("A", "B", 1m, per_hour(-1)) catch e { messages.push("{e}") }
+  _ = network.add_service("A", "B", 1m, once_every(0s)) catch e { messages.push("{e}") }
   _ = network.strategy_to("Z") catch e { messages.push("{e}") }
+  _ = network.strategy_to("X").chance(10) catch e { messages.push("{e}") }
+  _ = network.strategy_to("X").spread([("A", -1)]) catch e { messages.push("{e}") }
   _ = network.strategy_to("X").spread([("Y", 1)]) catch e { messages.push("{e}") }
   expect messages == [
     "a travel time can't be negative",
+    "a service can't have a negative number of departures",
+    "a frequency's period has to be longer than zero",
     "the network has no node named Z",
+    "the network had no edge 10 when this strategy was found",
+    "a negative number of travelers can't set out from A",
     "travelers from Y have no way to the destination",
   ]
 }
