@@ -1,8 +1,8 @@
 // A slow and obvious model, with arithmetic of its own. It knows nothing of the method of Spiess
 // and Florian, and just tries every set of services at every node.
 import big { Nat }
-import hyperpath { Fraction }
-import ./samples { Link, node_count }
+import hyperpath { Fraction, Frequency }
+import ./samples { Link, Sample }
 
 pub data Exact { top: Nat, bottom: Nat }
 
@@ -11,6 +11,12 @@ pub fn exact(top: Int, bottom: Int = 1) -> Exact {
 }
 
 pub fn exact_of(fraction: Fraction) -> Exact { lowest(fraction.numerator, fraction.denominator) }
+
+pub fn in_minutes(time: Duration) -> Exact { exact(time.micros(), 60_000_000) }
+
+fn per_minute(frequency: Frequency) -> Exact {
+  exact(frequency.departures).over(in_minutes(frequency.period))
+}
 
 fn lowest(top: Nat, bottom: Nat) -> Exact {
   common = top.gcd(bottom)
@@ -28,44 +34,57 @@ pub fn Exact.times(self, other: Exact) -> Exact {
   lowest(@top.mul(other.top), @bottom.mul(other.bottom))
 }
 
+pub fn Exact.over(self, other: Exact) -> Exact {
+  lowest(@top.mul(other.bottom), @bottom.mul(other.top))
+}
+
 pub fn Exact.at_most(self, other: Exact) -> Bool {
   @top.mul(other.bottom).compare(other.top.mul(@bottom)) <= 0
 }
 
-// A service, with its time all the way to the destination.
-pub data Ride { edge: Size, departures: Int, minutes: Exact }
+// A service, with its departures a minute and its time all the way to the destination.
+pub data Ride { edge: Size, rate: Exact, minutes: Exact }
+
+// The time to the destination for a traveler who takes this link now.
+pub fn time_by(link: Link, times: [Exact?]) -> Exact? {
+  times[link.to].map(onward => in_minutes(link.time).plus(onward))
+}
 
 // The services from a node that do run, and that lead to a node with a time.
 pub fn rides_from(links: [Link], times: [Exact?], node: Int) -> List<Ride> {
   var rides = List<Ride>()
   for edge, link in links {
-    if link.from == node and link.departures is some(departures) and departures > 0 {
-      onward = times[link.to] else continue
-      rides.push(Ride { edge, departures, minutes: exact(link.minutes).plus(onward) })
+    if link.from == node and link.frequency is some(frequency) and frequency.departures > 0 {
+      minutes = time_by(link, times) else continue
+      rides.push(Ride { edge, rate: per_minute(frequency), minutes })
     }
   }
 
   rides
 }
 
+pub fn total_rate(rides: [Ride]) -> Exact {
+  var rate = exact(0)
+  for ride in rides { rate = rate.plus(ride.rate) }
+  rate
+}
+
 // The expected time if one boards whichever of these comes first, or none if there are none.
 pub fn first_to_come(rides: [Ride]) -> Exact? {
-  departures = rides.sum(ride => ride.departures)
-  if departures == 0 { return none }
-  var time = exact(6, departures)
-  for ride in rides {
-    time = time.plus(exact(ride.departures, departures).times(ride.minutes))
-  }
+  if rides.is_empty() { return none }
+  rate = total_rate(rides)
+  var time = exact(1).over(rate)
+  for ride in rides { time = time.plus(ride.rate.over(rate).times(ride.minutes)) }
 
   time
 }
 
 // Each round allows journeys of one more edge.
-pub fn best_times(links: [Link], destination: Int) -> List<Exact?> {
-  var times = List<Exact?>.filled(node_count, none)
+pub fn best_times(sample: Sample, destination: Int) -> List<Exact?> {
+  var times = List<Exact?>.filled(sample.node_count, none)
   times[destination] = exact(0)
   loop {
-    next = List.filled_by(node_count, node => best_from(links, times, node))
+    next = List.filled_by(sample.node_count, node => best_from(sample.links, times, node))
     if next == times { return times }
     times = next
   }
@@ -74,9 +93,7 @@ pub fn best_times(links: [Link], destination: Int) -> List<Exact?> {
 fn best_from(links: [Link], times: [Exact?], node: Int) -> Exact? {
   var options = List<Exact?>()
   for link in links {
-    if link.from == node and link.departures is none {
-      options.push(times[link.to].map(onward => exact(link.minutes).plus(onward)))
-    }
+    if link.from == node and link.frequency is none { options.push(time_by(link, times)) }
   }
 
   // Copies of one service count as a single, more frequent one, which keeps the sets few.

@@ -1,30 +1,46 @@
-// The rules in NOTES.md, tried on many small networks.
+// The rules in NOTES.md, tried on many generated networks.
 import hyperpath { Strategy }
-import ./model { Exact, exact, exact_of, first_to_come, is_no_worse, rides_from }
-import ./samples { Link, Links, Node, dense_links, network_of, node_count }
+import random
+import ./model { Exact, exact, exact_of, first_to_come, is_no_worse, rides_from, time_by }
+import ./samples { Link, Node, Numbers, Sample, SmallLink, SmallLinks, dense, small, varied }
 
-test "a strategy keeps every rule" (links: Links, destination: Node) {
-  expect_rules(links, destination)
+test "a strategy keeps every rule" (links: SmallLinks, destination: Node) {
+  expect_rules(small(links), destination)
 }
 
-test "a strategy keeps every rule in a dense network" { expect_rules(dense_links(each(0..400)), 0) }
+test "a strategy keeps every rule in a dense network" { expect_rules(dense(each(0..400)), 0) }
 
-test "adding an edge never makes a time worse" (seed: u32, extra: Link, destination: Node) {
-  links = dense_links(seed)
-  before = times_of(network_of(links).strategy_to("{destination}"))
-  after = times_of(network_of(links + [extra]).strategy_to("{destination}"))
-  for node in 0..node_count { expect is_no_worse(after[node], before[node]) }
+test "a strategy keeps every rule in a varied network" (numbers: Numbers, seed: u32) {
+  expect_rules(varied(numbers, seed), 0)
 }
 
-fn times_of(strategy: Strategy) -> List<Exact?> {
-  List.filled_by(node_count, node => strategy.expected_minutes("{node}").map(exact_of))
+test "adding an edge never makes a time worse" (seed: u32, extra: SmallLink, destination: Node) {
+  expect_no_worse(dense(seed), extra.link(), destination)
 }
 
-fn expect_rules(links: [Link], destination: Node) {
-  strategy = network_of(links).strategy_to("{destination}")
-  times = times_of(strategy)
-  expect times == model.best_times(links, destination)
-  expect_no_circles(strategy)
+test "adding an edge never makes a time worse in a varied network" (numbers: Numbers, seed: u32) {
+  sample = varied(numbers, seed)
+  var rng = random.new(seed)
+  (from, to) = (rng.below(sample.node_count), rng.below(sample.node_count))
+  expect_no_worse(sample, numbers.link(from, to, edit rng), 0)
+}
+
+fn expect_no_worse(sample: Sample, extra: Link, destination: Size) {
+  before = times_of(sample, sample.network().strategy_to("{destination}"))
+  after = times_of(sample, sample.plus(extra).network().strategy_to("{destination}"))
+  for node in 0..sample.node_count { expect is_no_worse(after[node], before[node]) }
+}
+
+fn times_of(sample: Sample, strategy: Strategy) -> List<Exact?> {
+  List.filled_by(sample.node_count, node => strategy.expected_minutes("{node}").map(exact_of))
+}
+
+fn expect_rules(sample: Sample, destination: Size) {
+  Sample { node_count, links } = sample
+  strategy = sample.network().strategy_to("{destination}")
+  times = times_of(sample, strategy)
+  expect times == model.best_times(sample, destination)
+  expect_no_circles(strategy, node_count)
 
   for node in 0..node_count {
     choices = strategy.choices("{node}")
@@ -41,39 +57,37 @@ fn expect_rules(links: [Link], destination: Node) {
     is_on_the_way = node != destination and times[node] is not none
     expect total == exact(if is_on_the_way { 1 } else { 0 })
 
-    if choices is [only] and links[only.edge].departures is none {
-      link = links[only.edge]
-      expect times[node] == times[link.to].map(onward => onward.plus(exact(link.minutes)))
+    if choices is [only] and links[only.edge].frequency is none {
+      expect times[node] == time_by(links[only.edge], times)
       expect strategy.wait_minutes("{node}").map(exact_of) == exact(0)
     } else if is_on_the_way {
-      expect_sound_waiting(links, strategy, node)
+      expect_sound_waiting(links, strategy, times, node)
     }
   }
 }
 
-fn expect_sound_waiting(links: [Link], strategy: Strategy, node: Int) {
-  times = times_of(strategy)
+fn expect_sound_waiting(links: [Link], strategy: Strategy, times: [Exact?], node: Int) {
   rides = rides_from(links, times, node)
   accepted = rides.filter(ride => not strategy.chance(ride.edge).is_zero())
-  departures = accepted.sum(ride => ride.departures)
+  rate = model.total_rate(accepted)
   expect first_to_come(accepted) == times[node]
-  expect strategy.wait_minutes("{node}").map(exact_of) == exact(6, departures)
+  expect strategy.wait_minutes("{node}").map(exact_of) == exact(1).over(rate)
 
   for ride in rides {
     others = accepted.filter(other => other.edge != ride.edge)
     beats_or_ties = is_no_worse(ride.minutes, first_to_come(others))
     if accepted.has(ride) {
       expect beats_or_ties
-      expect exact_of(strategy.chance(ride.edge)) == exact(ride.departures, departures)
+      expect exact_of(strategy.chance(ride.edge)) == ride.rate.over(rate)
     } else if beats_or_ties {
       // Only a tie over an edge that takes no time may be passed over.
-      expect ride.minutes == times[node] and links[ride.edge].minutes == 0
+      expect ride.minutes == times[node] and links[ride.edge].time == 0s
     }
   }
 }
 
 // With no circles, everybody has stopped after fewer moves than there are nodes.
-fn expect_no_circles(strategy: Strategy) {
+fn expect_no_circles(strategy: Strategy, node_count: Size) {
   var occupied = Set.of(List.filled_by(node_count, node => "{node}"))
   for _ in 0..node_count {
     var next = Set<Text>()

@@ -1,7 +1,8 @@
 import hyperpath { BadOrigin, Fraction, UnknownNode }
-import ./model { exact, exact_of }
+import random
+import ./model { exact, exact_of, in_minutes }
 import ./paper
-import ./samples { Node, dense_links, network_of, node_count }
+import ./samples { Node, Numbers, Sample, dense, small_node_count, varied }
 
 test "travelers spread out as they do in the paper" {
   spread = paper.network().strategy_to("B").spread([("A", 12)])
@@ -31,11 +32,26 @@ test "travelers who can't be placed are refused, and not dropped" {
 
 test "everybody arrives, and their journeys take the expected time" (
   seed: u32,
-  counts: [u8; node_count],
+  counts: [u8; small_node_count],
   destination: Node,
 ) {
-  links = dense_links(seed)
-  strategy = network_of(links).strategy_to("{destination}")
+  expect_arrival(dense(seed), counts.map(count => Int(count)), destination)
+}
+
+test "everybody arrives in a varied network too" (numbers: Numbers, seed: u32) {
+  sample = varied(numbers, seed)
+  var rng = random.new(seed)
+  expect_arrival(
+    sample,
+    List.filled_by(sample.node_count, _ => rng.below(3) * rng.below(1 << 50)),
+    0,
+  )
+}
+
+// Sends each node's count of travelers from there, unless it's cut off.
+fn expect_arrival(sample: Sample, counts: [Int], destination: Size) {
+  Sample { node_count, links } = sample
+  strategy = sample.network().strategy_to("{destination}")
   names = List.filled_by(node_count, node => "{node}")
   var travelers = List<(Str, Int)>(), promised = exact(0)
   for node, name in names {
@@ -62,7 +78,7 @@ test "everybody arrives, and their journeys take the expected time" (
       if link.to == node { entered = entered.plus(taking) }
       if link.from == node {
         expect taking == here.times(exact_of(strategy.chance(edge)))
-        spent = spent.plus(taking.times(exact(link.minutes)))
+        spent = spent.plus(taking.times(in_minutes(link.time)))
       }
     }
 
