@@ -42,6 +42,14 @@ pub fn Exact.at_most(self, other: Exact) -> Bool {
   @top.mul(other.bottom).compare(other.top.mul(@bottom)) <= 0
 }
 
+// Returns how much later this time is than the other, rounded down to a microsecond. It's none if
+// this one is earlier, or if the difference is too long for a Duration.
+pub fn Exact.time_after(self, other: Exact) -> Duration? {
+  top = try @top.mul(other.bottom).checked_sub(other.top.mul(@bottom))
+  micros = try top.mul(Nat.from_u64(60_000_000)).div_rem(@bottom.mul(other.bottom))?.quotient
+  Duration.checked_from_micros(try Int.of(try micros.to_u64()))
+}
+
 // A service, with its departures a minute and its time all the way to the destination.
 pub data Ride { edge: Size, rate: Exact, minutes: Exact }
 

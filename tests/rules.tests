@@ -1,5 +1,5 @@
 // The rules in NOTES.md, tried on many generated networks.
-import hyperpath { Strategy }
+import hyperpath { Choice, Strategy, once_every }
 import random
 import ./model { Exact, exact, exact_of, first_to_come, is_no_worse, rides_from, time_by }
 import ./samples { Link, Node, Numbers, Sample, SmallLink, SmallLinks, dense, small, varied }
@@ -14,6 +14,32 @@ test "a strategy keeps every rule in a varied network" (numbers: Numbers, seed: 
   expect_rules(varied(numbers, seed), 0)
 }
 
+test "a strategy keeps every rule where edges tie or nearly do" (numbers: Numbers, seed: u32) {
+  expect_rules(with_near_ties(numbers, seed), 0)
+}
+
+test "a strategy keeps every rule in each way of joining two nodes and the destination" {
+  var lists: List<List<Link>> = [[]]
+  for (from, to) in [(1, 0), (1, 2), (2, 0), (2, 1)] {
+    var longer = lists
+    for time in [0s, 1m, 2m] {
+      for frequency in [none, some(once_every(1m))] {
+        longer.append(lists.map(links => links + [Link { from, to, time, frequency }]))
+      }
+    }
+
+    lists = longer
+  }
+
+  is_reversed = each(false, true)
+  for links in lists {
+    expect_rules(
+      Sample { node_count: 3, links: if is_reversed { links.reversed() } else { links } },
+      0,
+    )
+  }
+}
+
 test "adding an edge never makes a time worse" (seed: u32, extra: SmallLink, destination: Node) {
   expect_no_worse(dense(seed), extra.link(), destination)
 }
@@ -23,6 +49,22 @@ test "adding an edge never makes a time worse in a varied network" (numbers: Num
   var rng = random.new(seed)
   (from, to) = (rng.below(sample.node_count), rng.below(sample.node_count))
   expect_no_worse(sample, numbers.link(from, to, edit rng), 0)
+}
+
+// Random times seldom tie. So this adds edges whose time is the one that would tie, as nearly as
+// whole microseconds allow, or a microsecond to either side of that.
+fn with_near_ties(numbers: Numbers, seed: Int) -> Sample {
+  var sample = varied(numbers, seed), rng = random.new(seed)
+  times = model.best_times(sample, 0)
+  for _ in 0..2 * sample.node_count {
+    (from, to) = (rng.below(sample.node_count), rng.below(sample.node_count))
+    (some(here), some(there)) = (times[from], times[to]) else continue
+    tie = here.time_after(there) else continue
+    time = max(tie + rng.between(-1, 1) * 1us, 0s)
+    sample = sample.plus(Link { ..numbers.link(from, to, edit rng), time })
+  }
+
+  sample
 }
 
 fn expect_no_worse(sample: Sample, extra: Link, destination: Size) {
@@ -44,6 +86,8 @@ fn expect_rules(sample: Sample, destination: Size) {
 
   for node in 0..node_count {
     choices = strategy.choices("{node}")
+    expect choices.map(choice => choice.edge).is_sorted()
+    expect choices.all(choice => links[choice.edge].from == node)
     var total = exact(0)
     for edge, link in links {
       if link.from != node { continue }
@@ -62,7 +106,11 @@ fn expect_rules(sample: Sample, destination: Size) {
       expect strategy.wait_minutes("{node}").map(exact_of) == exact(0)
     } else if is_on_the_way {
       expect_sound_waiting(links, strategy, times, node)
+    } else {
+      expect strategy.wait_minutes("{node}").map(exact_of) == times[node]  // Zero or none.
     }
+
+    if is_on_the_way { expect_first_tying_walk(links, choices, times, node) }
   }
 }
 
@@ -83,6 +131,20 @@ fn expect_sound_waiting(links: [Link], strategy: Strategy, times: [Exact?], node
       // Only a tie over an edge that takes no time may be passed over.
       expect ride.minutes == times[node] and links[ride.edge].time == 0s
     }
+  }
+}
+
+// A walk that takes time and ties is never passed over, except for an earlier one.
+fn expect_first_tying_walk(links: [Link], choices: [Choice], times: [Exact?], node: Int) {
+  tying = links.find_where(link => {
+    link.from == node
+      and link.frequency is none
+      and link.time > 0s
+      and time_by(link, times) == times[node]
+  })
+
+  if tying is some(first) {
+    expect choices is [only] and links[only.edge].frequency is none and only.edge <= first
   }
 }
 
