@@ -1,3 +1,5 @@
+import random { Rng }
+
 type Positive = u16 where it > 0
 
 test "a fraction prints in lowest terms" {
@@ -15,6 +17,40 @@ test "arithmetic agrees with the school rules" (a: u16, b: Positive, c: u16, d: 
   expect left.compare(right) == (Int(a) * d - Int(c) * b).sign()
   expect (left == right) == (Int(a) * d == Int(c) * b)
   expect Fraction(b, d).inverse() == Fraction(d, b)
+}
+
+// Returns a product of up to 12 quotients. Some have small parts, so that there's much to cancel.
+fn long_fraction(edit rng: Rng) -> Fraction {
+  var product = Fraction(1)
+  for _ in 0..rng.between(1, 12) {
+    limit = if rng.chance(0.5) { 30 } else { Int.max_value() }
+    product = product.mul(Fraction(rng.between(1, limit), rng.between(1, limit)))
+  }
+
+  product
+}
+
+// The check of a plan uses `==`, so it would refuse a right one if this failed.
+test "long fractions of the same value are equal, however they were made" (seed: u32) {
+  var rng = random.new(seed)
+  (a, b, c) = (long_fraction(edit rng), long_fraction(edit rng), long_fraction(edit rng))
+  expect a.add(b).mul(c) == a.mul(c).add(b.mul(c))
+  expect a.add(b).add(c) == a.add(b.add(c))
+  expect a.mul(b).mul(b.inverse()) == a
+
+  share = a.add(b).inverse()
+  expect a.mul(share).add(b.mul(share)) == Fraction(1)
+}
+
+// The search orders times by their floats wherever those differ.
+test "a larger fraction never has a smaller float" (seed: u32, shift: u8) {
+  var rng = random.new(seed)
+  (a, b) = (long_fraction(edit rng), long_fraction(edit rng))
+  expect a.to_float() <= a.add(b).to_float()
+
+  // This step is somewhere between a's own size and far less than a float can show.
+  step = a.mul(Fraction { numerator: Nat.from_u64(1), denominator: Nat.from_u64(1).shl(shift) })
+  expect a.to_float() <= a.add(step).to_float()
 }
 
 test "a difference that no float could hold isn't lost" {

@@ -40,6 +40,14 @@ test "a strategy keeps every rule in each way of joining two nodes and the desti
   }
 }
 
+// The model is too slow for these, but `strategy_to` panics unless its answer is the best.
+test "the search passes its check in networks of hundreds of nodes" {
+  set_time_limit(120s)
+  sample = varied(each(Numbers.all), each(0..8), most_nodes: 500)
+  strategy = sample.network().strategy_to("{each(0, sample.node_count / 2)}")
+  expect_no_circles(strategy, sample.node_count)
+}
+
 test "adding an edge never makes a time worse" (seed: u32, extra: SmallLink, destination: Node) {
   expect_no_worse(dense(seed), extra.link(), destination)
 }

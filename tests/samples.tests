@@ -67,11 +67,11 @@ pub type Numbers =
   | huge     // Times of millennia that differ by microseconds, so that floats can't order them.
   | extreme  // Anything from the least to the most that a call accepts, side by side.
 
-// Makes a network of up to 24 nodes. Most edges lead a short way toward node 0, so that journeys to
-// it have many waits, and the rest lead anywhere.
-pub fn varied(numbers: Numbers, seed: Int) -> Sample {
+// Most edges lead a short way toward node 0, so that journeys to it have many waits, and the rest
+// lead anywhere.
+pub fn varied(numbers: Numbers, seed: Int, most_nodes: Size = 24) -> Sample {
   var rng = random.new(seed), links = List<Link>()
-  node_count = rng.between(1, 24)
+  node_count = rng.between(1, most_nodes)
   for from in 0..node_count {
     for _ in 0..rng.between(1, 5) {
       to = if rng.below(3) == 0 { rng.below(node_count) } else { max(from - rng.between(1, 3), 0) }
