@@ -16,6 +16,7 @@ pub fn confirms(graph: Graph, plan: Plan) -> Bool {
   fits(graph, plan)
     and plan.outlooks.get(plan.destination) is some(some(arrival))
     and arrival.minutes.is_zero()
+    and arrival.wait.is_zero()
     and edges_are_right(graph, plan)
     and times_add_up(graph, plan)
     and no_wait_is_quicker(graph, plan)
@@ -46,7 +47,7 @@ fn may_accept(plan: Plan, edge: Edge, chance: Fraction) -> Bool {
   if edge.from == plan.destination or there.rank >= here.rank { return false }
   if edge.minutes.add(there.minutes).compare(here.minutes) > 0 { return false }
   match edge.mode {
-    :walk => here.wait.is_zero()
+    :walk => here.wait.is_zero() and chance == Fraction(1)
     :service(frequency) => chance == frequency.mul(here.wait)
   }
 }
@@ -157,5 +158,6 @@ spec fn edge_is_right(plan: Plan, edge: Edge, id: Int) -> Bool {
     and if meaning.accepts(plan, id) {
       meaning.can_be_taken(plan, edge, id)
         and meaning.minutes_by(plan, edge).at_most(meaning.minutes_from(plan, edge.from))
+        and if edge.mode is :walk { meaning.chance_of(plan, id) == whole(1) }
     }
 }

@@ -60,3 +60,20 @@ test "a walk is best unless a service is quicker even with the wait" {
   expect not confirms(graph_of([(1, 0, 12, :walk), (1, 0, 1, every_ten)]), walking)
   expect not confirms(graph_of([(1, 0, 12, :walk), (1, 0, 11, :walk)]), walking)
 }
+
+test "a plan that splits travelers between two equal walks is refused" {
+  twins = graph_of([(1, 0, 12, :walk), (1, 0, 12, :walk)])
+  expect confirms(twins, plan_of(outlook(12, 0, 1), none, each([2, 0], [0, 2])))
+  expect not confirms(twins, plan_of(outlook(12, 0, 1), none, [1, 1]))
+}
+
+test "a plan with a wait at the destination is refused" {
+  plan = Plan { destination: 0, outlooks: [outlook(0, 5, 0), none, none], chances: [] }
+  expect not confirms(graph_of([]), plan)
+}
+
+test "a plan that takes an edge from or to a node that's cut off is refused" {
+  expect not confirms(graph_of([(1, 2, 1, :walk)]), plan_of(none, none, [2]))
+  astray = graph_of([(1, 0, 12, :walk), (1, 2, 1, :walk)])
+  expect not confirms(astray, plan_of(outlook(12, 0, 1), none, [2, 2]))
+}

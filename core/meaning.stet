@@ -46,6 +46,13 @@ pub spec fn accepts_nothing_slow(graph: Graph, plan: Plan) -> Bool {
   }
 }
 
+// A traveler who walks is told just which walk to take, and one who has arrived doesn't wait.
+pub spec fn is_definite(graph: Graph, plan: Plan) -> Bool {
+  wait_at(plan, plan.destination) == whole(0) and every id, edge in graph.edges {
+    if accepts(plan, id) and edge.mode is :walk { chance_of(plan, id) == whole(1) }
+  }
+}
+
 // No node could do better by changing only its own choice.
 pub spec fn cannot_be_improved(graph: Graph, plan: Plan) -> Bool {
   (every edge in graph.edges { is_no_shortcut(plan, edge) }) and every node in 0..graph.node_count {
@@ -68,7 +75,10 @@ pub spec fn waiting_is_no_quicker(graph: Graph, plan: Plan, node: Int) -> Bool {
 }
 
 pub spec fn is_best(graph: Graph, plan: Plan) -> Bool {
-  is_accurate(graph, plan) and accepts_nothing_slow(graph, plan) and cannot_be_improved(graph, plan)
+  is_accurate(graph, plan)
+    and is_definite(graph, plan)
+    and accepts_nothing_slow(graph, plan)
+    and cannot_be_improved(graph, plan)
 }
 
 // How to weigh a node's edges: each by its chance, or each service that's quicker than the node's
