@@ -78,6 +78,7 @@ pub type Network {
 }
   claim @names.size == @graph.node_count
   claim every name, node in @nodes { node < @names.size and @names[node] == name }
+  claim every node, name in @names { @nodes.get(name) == node }
 
 pub fn Network.new() -> Network { Network { nodes: Map(), names: [], graph: Graph.new() } }
 
@@ -156,6 +157,10 @@ pub type Strategy {
   accepted: List<List<EdgeId>>,
 }
   claim meaning.is_best(@network.graph, @plan)
+  claim @accepted.size == @network.graph.node_count
+  claim every node, ids in @accepted {
+    ids == meaning.accepted_at(@network.graph.edges, @plan, node, @network.graph.edges.size)
+  }
 
 // An edge to accept, where it leads, and the chance that it's the one that the traveler leaves by.
 pub data Choice { edge: EdgeId, to: Text, chance: Fraction }
@@ -184,6 +189,9 @@ pub fn Strategy.expected_minutes(self, from: Str) -> Fraction? fails UnknownNode
 
 // Returns the expected wait at just this node, or none if there's no way to the destination.
 pub fn Strategy.wait_minutes(self, at: Str) -> Fraction? fails UnknownNode {
+  claim succeeds == @network.nodes.has(at)
+  claim if succeeds { identical(result, @plan.outlooks[@network.nodes[at]]?.wait) }
+
   @plan.outlooks[@network.node(at)]?.wait
 }
 
@@ -200,6 +208,22 @@ pub fn Strategy.chance(self, edge: EdgeId) -> Fraction fails UnknownEdge {
 // services of which the traveler boards the first to come. There are none at the destination, or
 // where there's no way to it.
 pub fn Strategy.choices(self, at: Str) -> List<Choice> fails UnknownNode {
+  spec edges = @network.graph.edges
+
+  claim succeeds == @network.nodes.has(at)
+  claim if succeeds {
+    result.map(choice => choice.edge)
+      == meaning.accepted_at(edges, @plan, @network.nodes[at], edges.size)
+  }
+
+  claim if succeeds {
+    every choice in result {
+      choice.edge < edges.size
+        and @network.nodes.get(choice.to) == edges[choice.edge].to
+        and choice.chance.value() == meaning.chance_of(@plan, choice.edge)
+    }
+  }
+
   @accepted[@network.node(at)].map(edge => {
     Choice { edge, to: @network.names[@network.graph.edges[edge].to], chance: @plan.chances[edge] }
   })

@@ -119,6 +119,29 @@ pub spec fn sums_at(
   }
 }
 
+// Those of the first `count` edges that leave a node and are accepted, in order.
+pub spec fn accepted_at(edges: [Edge], plan: Plan, node: Int, count: Int) -> [Int] {
+  require count <= edges.size
+  decreases count
+  claim every id in result {
+    0 <= id < count and edges[id].from == node and accepts(plan, id)
+  }
+
+  claim every id in 0..count {
+    if edges[id].from == node and accepts(plan, id) { result.has(id) }
+  }
+
+  claim every i in 1..result.size { result[i - 1] < result[i] }
+
+  if count <= 0 { return [] }
+  before = accepted_at(edges, plan, node, count - 1)
+  if edges[count - 1].from == node and accepts(plan, count - 1) {
+    before + [count - 1]
+  } else {
+    before
+  }
+}
+
 // The rest of this file reads a plan. A number that the plan doesn't have is read as zero.
 
 pub spec fn reaches(plan: Plan, node: Int) -> Bool {

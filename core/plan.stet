@@ -1,6 +1,7 @@
 // What a traveler does at every node of a graph, on the way to one destination.
 import ./fraction { Fraction }
 import ./graph { Graph }
+import ./meaning
 
 // What to expect at a node from which the destination can be reached.
 pub data Outlook {
@@ -15,8 +16,18 @@ pub data Plan { destination: Size, outlooks: List<Outlook?>, chances: List<Fract
 
 // Returns each node's accepted edges.
 pub fn Plan.accepted_edges(self, graph: Graph) -> List<List<Size>> {
+  require @chances.size == graph.edges.size
+  claim result.size == graph.node_count
+  claim every node, ids in result {
+    ids == meaning.accepted_at(graph.edges, self, node, graph.edges.size)
+  }
+
   var accepted = List.filled(graph.node_count, List<Size>())
   for id, edge in graph.edges {
+    invariant every node, ids in accepted {
+      ids == meaning.accepted_at(graph.edges, self, node, id)
+    }
+
     if not @chances[id].is_zero() { accepted[edge.from].push(id) }
   }
 
