@@ -1,5 +1,6 @@
 // Laws about several calls of the package. This file is only here for its proofs, and the package's
 // users can't import it.
+import ./core/advice
 import ./core/algebra
 import ./core/meaning
 import ./core/optimality
@@ -24,6 +25,109 @@ pub fn chances_add_up_to_one(network: Network, destination: Str, name: Str) -> P
   }
 
   proof_only(total.value() == whole(if is_on_the_way { 1 } else { 0 }))
+}
+
+// The chances in a node's choices add up to one, and its expected time is its wait plus the average
+// time by those choices. At the destination and where there's no way to it, there are no choices.
+pub fn the_choices_take_the_expected_time(strategy: Strategy, at: Str) -> ProofOnly<Bool> {
+  spec graph = strategy.network.graph
+
+  claim succeeds == strategy.network.nodes.has(at)
+  claim if succeeds { result }
+
+  choices = strategy.choices(at)
+  (some(minutes), some(wait)) = (strategy.expected_minutes(at), strategy.wait_minutes(at))
+    else return proof_only(choices.is_empty())
+
+  spec node = strategy.network.nodes[at]
+  if strategy.network.nodes.get(at) == strategy.plan.destination {
+    return proof_only(choices.is_empty() and minutes.is_zero() and wait.is_zero())
+  }
+
+  spec ids = meaning.accepted_at(graph.edges, strategy.plan, node, graph.edges.size)
+  var total = Fraction(0), average = Fraction(0)
+  for i, choice in choices {
+    invariant meaning.Sums { weight: total.value(), minutes: average.value() }
+      == advice.sums_over(graph.edges, strategy.plan, ids, i)
+
+    prove choice.edge == ids[i]
+    onward = strategy.expected_minutes(choice.to) else return proof_only(false)
+    total = total.add(choice.chance)
+    average =
+      average.add(choice.chance.mul(strategy.network.graph.edges[choice.edge].minutes.add(onward)))
+  }
+
+  proof advice.accepted_edges_are_all(graph, strategy.plan, node, graph.edges.size)
+  proof_only(total.value() == whole(1) and minutes.value() == wait.value().plus(average.value()))
+}
+
+// A walk is a node's only choice, and there's no wait for it. A service's chance is its frequency
+// times the wait. Since the chances add up to one, the wait is one over the combined frequency.
+pub fn the_wait_fits_the_choices(strategy: Strategy, at: Str) -> ProofOnly<Bool> {
+  claim succeeds == strategy.network.nodes.has(at)
+  claim if succeeds { result }
+
+  choices = strategy.choices(at)
+  wait = strategy.wait_minutes(at) else return proof_only(choices.is_empty())
+  spec graph = strategy.network.graph
+  spec node = strategy.network.nodes[at]
+  spec ids = meaning.accepted_at(graph.edges, strategy.plan, node, graph.edges.size)
+  prove every i, choice in choices {
+    choice.edge == ids[i] and if graph.edges[choice.edge].mode is :walk { choices.size == 1 }
+  } by {
+    if graph.edges[choice.edge].mode is :walk {
+      prove choice.edge == ids[i]
+      advice.a_certain_edge_is_alone(graph, strategy.plan, node, choice.edge)
+    }
+  }
+
+  proof_only(
+    every choice in choices {
+      match graph.edges[choice.edge].mode {
+        :walk => choices.size == 1 and wait.value() == whole(0)
+        :service(frequency) => choice.chance.value() != whole(0)
+          and choice.chance.value() == frequency.value().times(wait.value())
+      }
+    }
+  )
+}
+
+// Whichever of the choices come first, a traveler is never at the same node twice, and only runs
+// out of choices at the destination.
+pub fn the_choices_lead_to_the_destination(
+  network: Network,
+  origin: Str,
+  destination: Str,
+  picks: [Size],
+) -> Bool {
+  claim succeeds == (network.nodes.has(origin) and network.nodes.has(destination))
+  claim if succeeds { result }
+
+  strategy = network.strategy_to(destination)
+  if strategy.expected_minutes(origin) is none { return true }
+  var here: Text = origin, visited = List<Text>()
+  for pick in picks {
+    invariant network.nodes.has(here) and meaning.reaches(strategy.plan, network.nodes[here])
+    invariant every name in visited {
+      network.nodes.has(name)
+        and meaning.rank_of(strategy.plan, network.nodes[name])
+          > meaning.rank_of(strategy.plan, network.nodes[here])
+    }
+
+    if visited.has(here) { return false }
+    choices = strategy.choices(here)
+    proof advice.accepted_edges_are_all(
+      network.graph,
+      strategy.plan,
+      network.nodes[here],
+      network.graph.edges.size,
+    )
+    if choices.is_empty() { return here == destination }
+    visited.push(here)
+    here = choices[pick % choices.size].to
+  }
+
+  true
 }
 
 pub fn an_accepted_edge_beats_or_ties(strategy: Strategy, id: Size, from: Str, to: Str) -> Bool {

@@ -83,3 +83,14 @@ pub proof fn swap_middle(a: Ratio, b: Ratio, c: Ratio, d: Ratio) {
   regroup_sum(b, c, d)
   regroup_sum(c, b, d)
 }
+
+pub proof fn adding_increases(x: Ratio, extra: Ratio) {
+  require extra.top >= 0
+  claim x.at_most(x.plus(extra))
+  claim extra == whole(0) or not x.plus(extra).at_most(x)
+
+  zero_and_one(x)
+  adding_keeps_order(whole(0), extra, x)
+  adding_keeps_order(extra, whole(0), x)
+  if extra.top == 0 { same_value(extra, whole(0), 0, 1) }
+}

@@ -1,0 +1,80 @@
+// Lemmas about the list of edges that a traveler is told to accept at a node.
+import ./algebra
+import ./graph { Edge, Graph }
+import ./meaning { Sums, accepted_at, accepts, chance_of, is_best, minutes_by, sums_at }
+import ./plan { Plan }
+import ./ratio { whole }
+
+// Over the first `count` of these ids, adds up the chances, and each chance times the minutes by
+// that edge.
+pub spec fn sums_over(edges: [Edge], plan: Plan, ids: [Int], count: Int) -> Sums {
+  require count <= ids.size
+  decreases count
+
+  if count <= 0 { return Sums { weight: whole(0), minutes: whole(0) } }
+  before = sums_over(edges, plan, ids, count - 1)
+  edge = edges.get(ids[count - 1]) else return before
+  chance = chance_of(plan, ids[count - 1])
+  Sums {
+    weight: before.weight.plus(chance),
+    minutes: before.minutes.plus(chance.times(minutes_by(plan, edge))),
+  }
+}
+
+// Adding up a node's accepted edges is the same as adding up all of its edges.
+pub proof fn accepted_edges_are_all(graph: Graph, plan: Plan, node: Int, count: Int) {
+  spec ids = accepted_at(graph.edges, plan, node, count)
+
+  require is_best(graph, plan), count <= graph.edges.size
+  decreases count
+
+  claim sums_over(graph.edges, plan, ids, ids.size)
+    == sums_at(graph.edges, plan, :by_chance, node, count)
+
+  if count <= 0 { return }
+  accepted_edges_are_all(graph, plan, node, count - 1)
+  earlier = accepted_at(graph.edges, plan, node, count - 1)
+  later_ids_add_nothing(graph.edges, plan, earlier, ids, earlier.size)
+}
+
+proof fn later_ids_add_nothing(edges: [Edge], plan: Plan, ids: [Int], longer: [Int], count: Int) {
+  require ids.is_prefix_of(longer), count <= ids.size
+  decreases count
+  claim sums_over(edges, plan, longer, count) == sums_over(edges, plan, ids, count)
+
+  if count > 0 { later_ids_add_nothing(edges, plan, ids, longer, count - 1) }
+}
+
+// An edge whose chance is one leaves no chance for another.
+pub proof fn a_certain_edge_is_alone(graph: Graph, plan: Plan, node: Int, id: Int) {
+  spec ids = accepted_at(graph.edges, plan, node, graph.edges.size)
+
+  require is_best(graph, plan), ids.has(id), chance_of(plan, id) == whole(1)
+
+  claim ids.size == 1
+
+  accepted_edges_are_all(graph, plan, node, graph.edges.size)
+  at = ids.find(id) else return
+  others_add_something(graph.edges, plan, ids, at, ids.size)
+}
+
+proof fn others_add_something(edges: [Edge], plan: Plan, ids: [Int], at: Int, count: Int) {
+  spec total = sums_over(edges, plan, ids, count).weight
+
+  require 0 <= at < ids.size, 0 <= count <= ids.size, chance_of(plan, ids[at]) == whole(1)
+  require every id in ids { 0 <= id < edges.size and accepts(plan, id) }
+  decreases count
+
+  claim whole(0).at_most(total)
+  claim if count > 0 { not total.at_most(whole(0)) }
+  claim if count > at { whole(1).at_most(total) }
+  claim if count > at and count > 1 { not total.at_most(whole(1)) }
+
+  if count <= 0 { return }
+  others_add_something(edges, plan, ids, at, count - 1)
+  before = sums_over(edges, plan, ids, count - 1).weight
+  chance = chance_of(plan, ids[count - 1])
+  algebra.adding_increases(before, chance)
+  algebra.adding_increases(chance, before)
+  algebra.commute(before, chance)
+}
