@@ -73,7 +73,7 @@ UnknownEdge is Shown {
 // Named nodes, joined by one-way edges. A node exists once an edge has named it.
 pub type Network {
   internal readonly nodes: Map<Text, Size>,
-  names: List<Text>,
+  internal readonly names: List<Text>,
   internal readonly graph: Graph,
 }
   claim @names.size == @graph.node_count

@@ -144,6 +144,54 @@ pub fn an_accepted_edge_beats_or_ties(strategy: Strategy, id: Size, from: Str, t
   strategy.network.graph.edges[id].minutes.add(there).compare(here) <= 0
 }
 
+// Taking any of a node's choices beats or ties waiting for the first of some other services. That
+// holds whichever they are: the node's other choices, all of its other services, or any mix.
+pub fn a_choice_beats_or_ties_waiting(strategy: Strategy, at: Str, others: [Int]) -> Bool {
+  claim succeeds == strategy.network.nodes.has(at)
+  claim if succeeds { result }
+
+  graph = strategy.network.graph
+  choices = strategy.choices(at)
+  node = strategy.network.nodes.get(at) else panic("choices found it")
+  var combined = Fraction(0), weighted = Fraction(0)
+  for id, edge in graph.edges {
+    invariant meaning.Sums { weight: combined.value(), minutes: weighted.value() }
+      == meaning.waiting_sums(graph.edges, strategy.plan, others, node, id)
+
+    if edge.from == node and others.has(id) and edge.mode is :service(frequency) {
+      // Boarding a service that's a dead end could only make the wait worse.
+      onward = strategy.expected_minutes(strategy.network.names[edge.to]) else continue
+      combined = combined.add(frequency)
+      weighted = weighted.add(frequency.mul(edge.minutes.add(onward)))
+    }
+  }
+
+  if combined.is_zero() { return true }  // None of them would ever come.
+  wait = combined.inverse()
+  by_waiting = Fraction(1).add(weighted).mul(wait)
+  spec expected = meaning.minutes_from(strategy.plan, node)
+  prove if meaning.reaches(strategy.plan, node) { expected.at_most(by_waiting.value()) } by {
+    optimality.no_wait_is_quicker(graph, strategy.plan, others, node)
+    algebra.dividing_keeps_order(
+      expected,
+      combined.value(),
+      wait.value(),
+      whole(1).plus(weighted.value()),
+    )
+  }
+
+  spec ids = meaning.accepted_at(graph.edges, strategy.plan, node, graph.edges.size)
+  for i, choice in choices {
+    prove choice.edge == ids[i]
+    onward = strategy.expected_minutes(choice.to) else return false
+    by_taking = graph.edges[choice.edge].minutes.add(onward)
+    proof algebra.order_is_transitive(by_taking.value(), expected, by_waiting.value())
+    if by_taking.compare(by_waiting) > 0 { return false }
+  }
+
+  true
+}
+
 // None stands for having no way to the destination.
 spec fn is_no_worse(after: Fraction?, before: Fraction?) -> Bool {
   if before is some(limit) {

@@ -94,3 +94,14 @@ pub proof fn adding_increases(x: Ratio, extra: Ratio) {
   adding_keeps_order(extra, whole(0), x)
   if extra.top == 0 { same_value(extra, whole(0), 0, 1) }
 }
+
+pub proof fn dividing_keeps_order(x: Ratio, factor: Ratio, inverse: Ratio, y: Ratio) {
+  require inverse.top >= 0, factor.times(inverse) == whole(1), x.times(factor).at_most(y)
+  claim x.at_most(y.times(inverse))
+
+  multiplying_keeps_order(inverse, x.times(factor), y)
+  commute(inverse, y)
+  commute(inverse, x.times(factor))
+  regroup_product(x, factor, inverse)
+  zero_and_one(x)
+}

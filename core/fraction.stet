@@ -78,6 +78,7 @@ pub fn Fraction.mul(self, other: Fraction) -> Fraction {
 pub fn Fraction.inverse(self) -> Fraction {
   require not @is_zero()
   claim result.numerator == @denominator and result.denominator == @numerator
+  claim @value().times(result.value()) == whole(1) by { is_inverse(result, self) }
 
   Fraction { numerator: @denominator, denominator: @numerator }
 }

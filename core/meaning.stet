@@ -36,8 +36,8 @@ pub spec fn adds_up(graph: Graph, plan: Plan, node: Int) -> Bool {
   sums.weight == whole(1) and minutes_from(plan, node) == wait_at(plan, node).plus(sums.minutes)
 }
 
-// Taking an accepted edge is at least as quick as the node's expected time. That time is an average
-// of taking this edge and waiting for the others, so taking it beats or ties waiting for them.
+// Taking an accepted edge is at least as quick as the node's expected time. proved.stet shows that
+// it then beats or ties waiting for the others.
 pub spec fn accepts_nothing_slow(graph: Graph, plan: Plan) -> Bool {
   every id, edge in graph.edges {
     if accepts(plan, id) {
@@ -116,6 +116,32 @@ pub spec fn sums_at(
   Sums {
     weight: before.weight.plus(weight),
     minutes: before.minutes.plus(weight.times(minutes_by(plan, edge))),
+  }
+}
+
+// The same sums for a traveler who waits for a set of services, each weighed by its frequency. Ids
+// that aren't of a service from this node to one that reaches the destination are left out.
+pub spec fn waiting_sums(
+  edges: [Edge],
+  plan: Plan,
+  services: [Int],
+  node: Int,
+  count: Int,
+) -> Sums {
+  require count <= edges.size
+  decreases count
+
+  if count <= 0 { return Sums { weight: whole(0), minutes: whole(0) } }
+  before = waiting_sums(edges, plan, services, node, count - 1)
+  edge = edges[count - 1]
+  if edge.from != node or not services.has(count - 1) or not reaches(plan, edge.to) {
+    return before
+  }
+
+  :service(frequency) = edge.mode else return before
+  Sums {
+    weight: before.weight.plus(frequency.value()),
+    minutes: before.minutes.plus(frequency.value().times(minutes_by(plan, edge))),
   }
 }
 

@@ -13,7 +13,7 @@ import ./algebra
 import ./graph { Edge, Graph }
 import ./meaning {
   Sums, accepts, can_be_taken, cannot_be_improved, is_accurate, is_best, is_no_shortcut, minutes_by,
-  minutes_from, rank_of, reaches, sums_at, wait_at, weight_of,
+  minutes_from, rank_of, reaches, sums_at, wait_at, waiting_sums, weight_of,
 }
 import ./plan { Plan }
 import ./ratio { Ratio, whole }
@@ -45,6 +45,7 @@ pub proof fn no_plan_is_quicker(graph: Graph, best: Plan, smaller: Graph, other:
 
   later_edges_add_nothing(graph.edges, smaller.edges, other, node, graph.edges.size)
   compare_sums(graph.edges, best, other, node, graph.edges.size)
+  algebra.zero_and_one(minutes_from(best, node))
   conclude(
     minutes_from(best, node),
     wait_at(other, node),
@@ -229,22 +230,87 @@ proof fn add_comparisons(v: Ratio, w: Ratio, a: Sums, b: Sums, c: Sums, d: Sums)
 }
 
 proof fn conclude(v: Ratio, w: Ratio, taken: Sums, quicker: Sums) {
-  require w.top >= 0, taken.weight == whole(1), saves_no_more(v, w, taken, quicker)
+  require w.top >= 0, saves_no_more(v, w, taken, quicker)
   require v.times(quicker.weight).at_most(whole(1).plus(quicker.minutes))
-  claim v.at_most(w.plus(taken.minutes))
+  claim v.times(taken.weight).at_most(w.plus(taken.minutes))
 
+  left = v.times(taken.weight)
   extra = w.times(quicker.minutes)
   middle = w.times(v.times(quicker.weight))
-  algebra.zero_and_one(v)
   algebra.zero_and_one(w)
   algebra.multiplying_keeps_order(w, v.times(quicker.weight), whole(1).plus(quicker.minutes))
   algebra.distribute(w, whole(1), quicker.minutes)
   algebra.adding_keeps_order(middle, w.plus(extra), taken.minutes)
   algebra.order_is_transitive(
-    v.plus(extra),
+    left.plus(extra),
     taken.minutes.plus(middle),
     taken.minutes.plus(w.plus(extra)),
   )
   algebra.regroup_sum(taken.minutes, w, extra)
-  algebra.adding_keeps_order(v, taken.minutes.plus(w), extra)
+  algebra.adding_keeps_order(left, taken.minutes.plus(w), extra)
+}
+
+// Waiting for a set of services takes (1 + sums.minutes) / sums.weight, and that's never less than
+// the node's expected time. The argument is the one above, with frequencies for chances and w = 1.
+pub proof fn no_wait_is_quicker(graph: Graph, best: Plan, services: [Int], node: Int) {
+  spec sums = waiting_sums(graph.edges, best, services, node, graph.edges.size)
+
+  require is_best(graph, best), reaches(best, node)
+
+  claim minutes_from(best, node).times(sums.weight).at_most(whole(1).plus(sums.minutes))
+
+  compare_waits(graph.edges, best, services, node, graph.edges.size)
+  quicker = sums_at(graph.edges, best, :quicker_services, node, graph.edges.size)
+  conclude(minutes_from(best, node), whole(1), sums, quicker)
+}
+
+proof fn compare_waits(edges: [Edge], best: Plan, services: [Int], node: Int, count: Int) {
+  require count <= edges.size, reaches(best, node)
+  decreases count
+  claim saves_no_more(
+    minutes_from(best, node),
+    whole(1),
+    waiting_sums(edges, best, services, node, count),
+    sums_at(edges, best, :quicker_services, node, count),
+  )
+
+  v = minutes_from(best, node)
+  if count <= 0 {
+    algebra.zero_and_one(v)
+    return
+  }
+
+  compare_waits(edges, best, services, node, count - 1)
+  edge = edges[count - 1]
+  if edge.from != node { return }
+  minutes = minutes_by(best, edge)
+  before = waiting_sums(edges, best, services, node, count - 1)
+  weight = if edge.mode is :service(frequency)
+      and services.has(count - 1)
+      and reaches(best, edge.to) {
+    frequency.value()
+  } else {
+    whole(0)
+  }
+
+  share = Sums { weight, minutes: weight.times(minutes) }
+  prove waiting_sums(edges, best, services, node, count) == joined(before, share) by {
+    algebra.zero_and_one(before.weight)
+    algebra.zero_and_one(before.minutes)
+    algebra.zero_and_one(minutes)
+    algebra.commute(minutes, whole(0))
+  }
+
+  quicker = share_of(best, :quicker_services, edge, count - 1)
+  algebra.zero_and_one(quicker.weight)
+  compare_terms(v, whole(1), weight, minutes, quicker.weight, minutes)
+  add_share(edges, best, :quicker_services, count - 1)
+  add_comparisons(
+    v,
+    whole(1),
+    before,
+    sums_at(edges, best, :quicker_services, node, count - 1),
+    share,
+    quicker,
+  )
 }

@@ -39,6 +39,19 @@ proof fn is_product(product: Fraction, x: Fraction, y: Fraction) {
   ratio.same_value(product.value(), x.value().times(y.value()), top, bottom)
 }
 
+proof fn is_inverse(inverse: Fraction, x: Fraction) {
+  require inverse.top() == x.bottom(), inverse.bottom() == x.top()
+  claim x.value().times(inverse.value()) == whole(1)
+
+  ratio.product_of_quotients(x.value(), x.top(), x.bottom(), inverse.value(), x.bottom(), x.top())
+  ratio.same_value(
+    x.value().times(inverse.value()),
+    whole(1),
+    x.top() * x.bottom(),
+    x.bottom() * x.top(),
+  )
+}
+
 proof fn cross_multiply(x: Fraction, y: Fraction) {
   claim x.value().at_most(y.value()) == (x.top() * y.bottom() <= y.top() * x.bottom())
   claim y.value().at_most(x.value()) == (y.top() * x.bottom() <= x.top() * y.bottom())
