@@ -1,7 +1,13 @@
 // Sends travelers through a graph by the chances in a plan.
+part proofs/flow
+
+import ./algebra
+import ./balance { counts_everybody, entering, has_its_share, passing }
 import ./fraction { Fraction }
-import ./graph { Graph }
+import ./graph { Edge, Graph }
+import ./meaning { accepts, chance_of, rank_of }
 import ./plan { Plan }
+import ./ratio { whole }
 
 // The expected number of travelers who are ever at each node, and who take each edge.
 pub data Flow { nodes: List<Fraction>, edges: List<Fraction> }
@@ -9,24 +15,69 @@ pub data Flow { nodes: List<Fraction>, edges: List<Fraction> }
 // `starting` has the number of travelers who set out from each node.
 pub fn follow(graph: Graph, plan: Plan, take starting: List<Fraction>) -> Flow {
   require starting.size == graph.node_count
+  proved require meaning.is_accurate(graph, plan)
+  claim balance.follows(graph, plan, old starting, result)
 
   // Going from the highest rank down, everybody has reached a node before anybody leaves it.
+  order = accepted_by_rank(graph, plan)
+  spec initial = starting
+  var flow = Flow { nodes: starting, edges: List.filled(graph.edges.size, Fraction(0)) }
+  proof start(graph, initial, flow)
+  for at, (_, id) in order {
+    invariant counts_everybody(graph, initial, flow)
+    invariant every other in 0..graph.edges.size {
+      accepts(plan, other) or flow.edges[other].value() == whole(0)
+    }
+
+    invariant every i in at..order.size { flow.edges[order[i].1].value() == whole(0) }
+    invariant every i in 0..at { has_its_share(graph, plan, flow, order[i].1) }
+
+    edge = graph.edges[id]
+    proof algebra.zero_and_one(chance_of(plan, id))
+    proof algebra.commute(chance_of(plan, id), whole(0))
+    if flow.nodes[edge.from].is_zero() { continue }
+    spec before = flow
+    flow.edges[id] = flow.nodes[edge.from].mul(plan.chances[id])
+    flow.nodes[edge.to] = flow.nodes[edge.to].add(flow.edges[id])
+    proof take_edge(graph, initial, before, flow, id)
+  }
+
+  prove every id, edge in graph.edges { has_its_share(graph, plan, flow, id) } by {
+    algebra.zero_and_one(flow.nodes[edge.from].value())
+  }
+
+  flow
+}
+
+// Returns each accepted edge once, after the rank of the node where it starts, highest first.
+fn accepted_by_rank(graph: Graph, plan: Plan) -> List<(Size, Size)> {
+  proved require meaning.is_accurate(graph, plan)
+  claim every (rank, id) in result {
+    id < graph.edges.size and accepts(plan, id) and rank == rank_of(plan, graph.edges[id].from)
+  }
+
+  claim every id in 0..graph.edges.size {
+    if accepts(plan, id) {
+      any entry in result { entry.1 == id }
+    }
+  }
+
+  claim every i in 0..result.size {
+    every j in i + 1..result.size { result[i].0 >= result[j].0 and result[i].1 != result[j].1 }
+  }
+
   var accepted = List<(Size, Size)>()
   for id, edge in graph.edges {
+    invariant every entry in accepted { entry.1 < id }
+    invariant every i in 0..accepted.size {
+      every j in i + 1..accepted.size { accepted[i].1 != accepted[j].1 }
+    }
+
     if plan.outlooks[edge.from] is some(outlook) and not plan.chances[id].is_zero() {
       accepted.push((outlook.rank, id))
     }
   }
 
   accepted.sort_by_int(((rank, _)) => -rank)
-
-  var flow = Flow { nodes: starting, edges: List.filled(graph.edges.size, Fraction(0)) }
-  for (_, id) in accepted {
-    edge = graph.edges[id]
-    if flow.nodes[edge.from].is_zero() { continue }
-    flow.edges[id] = flow.nodes[edge.from].mul(plan.chances[id])
-    flow.nodes[edge.to] = flow.nodes[edge.to].add(flow.edges[id])
-  }
-
-  flow
+  accepted
 }

@@ -1,0 +1,60 @@
+// What it means for travelers to be counted rightly. These definitions are for claims, and are
+// never compiled.
+import ./flow { Flow }
+import ./fraction { Fraction }
+import ./graph { Edge, Graph }
+import ./meaning { chance_of }
+import ./plan { Plan }
+import ./ratio { Ratio, whole }
+
+pub spec fn follows(graph: Graph, plan: Plan, starting: [Fraction], flow: Flow) -> Bool {
+  counts_everybody(graph, starting, flow)
+    and every id in 0..graph.edges.size { has_its_share(graph, plan, flow, id) }
+}
+
+// Each node has just those who set out from it or come in by an edge.
+pub spec fn counts_everybody(graph: Graph, starting: [Fraction], flow: Flow) -> Bool {
+  starting.size == graph.node_count
+    and flow.nodes.size == graph.node_count
+    and flow.edges.size == graph.edges.size
+    and every node, here in flow.nodes {
+      here.value() == starting[node].value().plus(entering(graph, flow.edges, node))
+    }
+}
+
+// An edge takes its chance's share of those who are at its start.
+pub spec fn has_its_share(graph: Graph, plan: Plan, flow: Flow, id: Int) -> Bool {
+  edge = graph.edges.get(id) else return false
+  (some(taking), some(here)) = (flow.edges.get(id), flow.nodes.get(edge.from)) else return false
+  taking.value() == here.value().times(chance_of(plan, id))
+}
+
+// `taking` has the number of travelers who take each edge.
+pub spec fn entering(graph: Graph, taking: [Fraction], node: Int) -> Ratio {
+  passing(graph.edges, taking, :to, node, node + 1, graph.edges.size)
+}
+
+pub type End = from | to
+
+// Adds up the travelers on those of the first `count` edges that have this end at a node in
+// low..high.
+pub spec fn passing(
+  edges: [Edge],
+  taking: [Fraction],
+  end: End,
+  low: Int,
+  high: Int,
+  count: Int,
+) -> Ratio {
+  require count <= edges.size
+  decreases count
+
+  if count <= 0 { return whole(0) }
+  before = passing(edges, taking, end, low, high, count - 1)
+  node = if end is :from { edges[count - 1].from } else { edges[count - 1].to }
+  if low <= node < high and count <= taking.size {
+    before.plus(taking[count - 1].value())
+  } else {
+    before
+  }
+}
