@@ -105,3 +105,12 @@ pub proof fn dividing_keeps_order(x: Ratio, factor: Ratio, inverse: Ratio, y: Ra
   regroup_product(x, factor, inverse)
   zero_and_one(x)
 }
+
+pub proof fn cancel_sum(x: Ratio, y: Ratio, extra: Ratio) {
+  require x.plus(extra) == y.plus(extra)
+  claim x == y
+
+  adding_keeps_order(x, y, extra)
+  adding_keeps_order(y, x, extra)
+  same_value(x, y, x.top, x.bottom)
+}

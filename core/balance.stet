@@ -34,6 +34,10 @@ pub spec fn entering(graph: Graph, taking: [Fraction], node: Int) -> Ratio {
   passing(graph.edges, taking, :to, node, node + 1, graph.edges.size)
 }
 
+pub spec fn leaving(graph: Graph, taking: [Fraction], node: Int) -> Ratio {
+  passing(graph.edges, taking, :from, node, node + 1, graph.edges.size)
+}
+
 pub type End = from | to
 
 // Adds up the travelers on those of the first `count` edges that have this end at a node in
@@ -56,5 +60,17 @@ pub spec fn passing(
     before.plus(taking[count - 1].value())
   } else {
     before
+  }
+}
+
+// Adds up the first `count` of these.
+pub spec fn total(travelers: [Fraction], count: Int) -> Ratio {
+  require count <= travelers.size
+  decreases count
+
+  if count <= 0 {
+    whole(0)
+  } else {
+    total(travelers, count - 1).plus(travelers[count - 1].value())
   }
 }
