@@ -2,13 +2,16 @@
 
 pub module
 
+import ./core/algebra
+import ./core/balance
 import ./core/check
+import ./core/conservation
 import ./core/flow
 import ./core/fraction
 import ./core/graph { Edge, Graph, Mode }
 import ./core/meaning
 import ./core/plan { Plan }
-import ./core/ratio
+import ./core/ratio { whole }
 import ./core/search
 
 // Times, chances and numbers of travelers are all exact fractions.
@@ -249,18 +252,101 @@ BadOrigin is Shown {
 // out from it. An origin may be listed more than once. It fails if anybody couldn't arrive, since
 // leaving them out would understate the demand.
 pub fn Strategy.spread(self, travelers: [(Str, Int)]) -> Spread fails UnknownNode | BadOrigin {
+  spec graph = @network.graph
+  spec names = @network.names
+
+  claim succeeds == every (origin, count) in travelers { @can_send(origin, count) }
+
+  // There's a count for each edge and each node, and for nothing else.
+  claim if succeeds {
+    result.by_edge.size == graph.edges.size
+      and every name: Text { result.by_node.has(name) == @network.nodes.has(name) }
+  }
+
+  // Every traveler who sets out arrives.
+  claim if succeeds {
+    result.count_at(names[@plan.destination]) == whole(travelers.sum(((_, count)) => count))
+  }
+
+  // Nobody is made up or lost at any node on the way.
+  claim if succeeds {
+    every node, name in names {
+      result.count_at(name)
+          == whole(setting_out(travelers, name)).plus(balance.entering(graph, result.by_edge, node))
+        and balance.leaving(graph, result.by_edge, node)
+          == if node == @plan.destination { whole(0) } else { result.count_at(name) }
+    }
+  }
+
+  // Travelers leave a node by the strategy's chances.
+  claim if succeeds {
+    every id, edge in graph.edges {
+      result.by_edge[id].value()
+        == result.count_at(names[edge.from]).times(meaning.chance_of(@plan, id))
+    }
+  }
+
+  starting = @place(travelers)
+  spec placed = starting
+  counted = flow.follow(@network.graph, @plan, starting)
+  proof conservation.everybody_arrives(graph, @plan, placed, counted)
+  flow.Flow { nodes, edges } = take counted
+  Spread { by_edge: edges, by_node: @network.by_name(nodes) }
+}
+
+// Returns the number of travelers who set out from each node.
+fn Strategy.place(self, travelers: [(Str, Int)]) -> List<Fraction> fails UnknownNode | BadOrigin {
+  claim succeeds == every (origin, count) in travelers { @can_send(origin, count) }
+  claim if succeeds {
+    result.size == @network.names.size
+      and balance.total(result, result.size) == whole(travelers.sum(((_, count)) => count))
+      and every node, here in result {
+        here.value() == whole(setting_out(travelers, @network.names[node]))
+          and (meaning.reaches(@plan, node) or here.value() == whole(0))
+      }
+  }
+
   var starting = List.filled(@network.graph.node_count, Fraction(0))
-  for (origin, count) in travelers {
+  proof conservation.total_of_nobody(starting, starting.size)
+  for at, (origin, count) in travelers {
+    invariant starting.size == @network.names.size
+    invariant balance.total(starting, starting.size)
+      == whole(travelers[..at].sum(((_, each)) => each))
+    invariant every node, here in starting {
+      here.value() == whole(setting_out(travelers[..at], @network.names[node]))
+        and (meaning.reaches(@plan, node) or here.value() == whole(0))
+    }
+
     node = @network.node(origin)
     if count < 0 { fail BadOrigin.negative_travelers(origin) }
     if count > 0 and @plan.outlooks[node] is none { fail BadOrigin.cut_off(origin) }
+    spec before = starting
     starting[node] = starting[node].add(Fraction(count))
+    proof conservation.add_to_total(before, starting, node, whole(count), starting.size)
+    proof algebra.add_wholes(travelers[..at].sum(((_, each)) => each), count)
+    proof algebra.add_wholes(setting_out(travelers[..at], origin), count)
   }
 
-  flow.Flow { nodes, edges } = flow.follow(@network.graph, @plan, starting)
-  var by_node = Map<Text, Fraction>()
-  for node, count in take nodes { by_node[@network.names[node]] = count }
-  Spread { by_edge: edges, by_node }
+  starting
+}
+
+fn Network.by_name(self, take counts: List<Fraction>) -> Map<Text, Fraction> {
+  require counts.size == @names.size
+  claim every name: Text { result.has(name) == @nodes.has(name) }
+  claim every node, name in @names { result.get(name) == (old counts)[node] }
+
+  var named = Map<Text, Fraction>()
+  for node, count in take counts {
+    invariant every name: Text {
+      named.has(name) == (@nodes.get(name) is some(other) and other < node)
+    }
+
+    invariant every other in 0..node { named.get(@names[other]) == (old counts)[other] }
+
+    named[@names[node]] = count
+  }
+
+  named
 }
 
 // The claims above are written in terms of these definitions, which are never compiled.
@@ -286,4 +372,18 @@ spec fn Network.gained(
     and @nodes.get(from) == @graph.edges[id].from
     and @nodes.get(to) == @graph.edges[id].to
     and @graph.edges[id].minutes.value() == ratio.quotient(time.micros(), 1m.micros())
+}
+
+// Whether this many travelers can set out from the origin and arrive.
+spec fn Strategy.can_send(self, origin: Str, count: Int) -> Bool {
+  @network.nodes.get(origin) is some(node)
+    and (count == 0 or (count > 0 and meaning.reaches(@plan, node)))
+}
+
+spec fn setting_out(travelers: [(Str, Int)], name: Str) -> Int {
+  travelers.sum(((origin, count)) => if origin == name { count } else { 0 })
+}
+
+spec fn Spread.count_at(self, name: Str) -> Ratio {
+  if @by_node.get(name) is some(count) { count.value() } else { whole(0) }
 }

@@ -114,3 +114,10 @@ pub proof fn cancel_sum(x: Ratio, y: Ratio, extra: Ratio) {
   adding_keeps_order(y, x, extra)
   same_value(x, y, x.top, x.bottom)
 }
+
+pub proof fn add_wholes(a: Int, b: Int) {
+  claim whole(a).plus(whole(b)) == whole(a + b)
+
+  sum_of_quotients(whole(a), a, 1, whole(b), b, 1)
+  same_value(whole(a).plus(whole(b)), whole(a + b), a + b, 1)
+}

@@ -155,3 +155,38 @@ proof fn edges_have_two_ends(graph: Graph, taking: [Fraction], count: Int) {
 
   if count > 0 { edges_have_two_ends(graph, taking, count - 1) }
 }
+
+// These two follow the total as travelers are placed at their origins.
+
+pub proof fn total_of_nobody(travelers: [Fraction], count: Int) {
+  require count <= travelers.size, every each in travelers { each.value() == whole(0) }
+  decreases count
+  claim total(travelers, count) == whole(0)
+
+  algebra.zero_and_one(whole(0))
+  if count > 0 { total_of_nobody(travelers, count - 1) }
+}
+
+pub proof fn add_to_total(
+  before: [Fraction],
+  after: [Fraction],
+  at: Int,
+  added: Ratio,
+  count: Int,
+) {
+  require after.size == before.size, count <= before.size, 0 <= at
+  require every i, each in after {
+    each.value() == if i == at { before[i].value().plus(added) } else { before[i].value() }
+  }
+
+  decreases count
+  claim total(after, count)
+    == if at < count { total(before, count).plus(added) } else { total(before, count) }
+
+  if count <= 0 { return }
+  add_to_total(before, after, at, added, count - 1)
+  (so_far, last) = (total(before, count - 1), before[count - 1].value())
+  algebra.regroup_sum(so_far, added, last)
+  algebra.regroup_sum(so_far, last, added)
+  algebra.commute(added, last)
+}
