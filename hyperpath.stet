@@ -2,6 +2,9 @@
 
 pub module
 
+// This covers the modules in core/ too, so no index or division there can surprise a caller.
+must only panic explicitly
+
 import ./core/algebra
 import ./core/balance
 import ./core/check

@@ -42,6 +42,8 @@ fn edges_are_right(graph: Graph, plan: Plan) -> Bool {
 }
 
 fn may_accept(plan: Plan, edge: Edge, chance: Fraction) -> Bool {
+  proved require has_ends(plan, edge)
+
   here = plan.outlooks[edge.from] else return false
   there = plan.outlooks[edge.to] else return false
   if edge.from == plan.destination or there.rank >= here.rank { return false }
@@ -54,6 +56,8 @@ fn may_accept(plan: Plan, edge: Edge, chance: Fraction) -> Bool {
 
 // Whether this edge is a way out of a node that's said to be cut off, or a walk that saves time.
 fn is_shortcut(plan: Plan, edge: Edge) -> Bool {
+  proved require has_ends(plan, edge)
+
   if edge.mode is :service(frequency) and frequency.is_zero() { return false }
   there = plan.outlooks[edge.to] else return false
   here = plan.outlooks[edge.from] else return true
@@ -126,6 +130,7 @@ fn add_up(graph: Graph, plan: Plan, weighting: Weighting) -> List<Totals> {
 fn share_of(plan: Plan, edge: Edge, id: Size, weighting: Weighting) -> Totals? {
   spec weight = meaning.weight_of(plan, weighting, edge, id)
 
+  proved require has_ends(plan, edge) and id < plan.chances.size
   claim (result is none) == (weight == whole(0))
   claim if result is some(share) {
     share.weight.value() == weight
@@ -147,6 +152,10 @@ fn share_of(plan: Plan, edge: Edge, id: Size, weighting: Weighting) -> Totals? {
       Totals { weight: frequency, minutes: frequency.mul(minutes) }
     }
   }
+}
+
+spec fn has_ends(plan: Plan, edge: Edge) -> Bool {
+  edge.from < plan.outlooks.size and edge.to < plan.outlooks.size
 }
 
 spec fn Totals.value(self) -> meaning.Sums {

@@ -30,10 +30,13 @@ type Search {
 
 pub fn best_plan(graph: Graph, destination: Size) -> Plan {
   require destination < graph.node_count
+  claim result.destination == destination
 
   var search = Search.new(graph, destination)
   search.settle(graph, destination, Fraction(0), Fraction(0))
   while search.events.pop(comes_first) is some(event) {
+    invariant search.fits(graph) and search.plan.destination == destination
+
     match event.action {
       :offer(edge) => search.offer(graph, edge, event.minutes)
       :settle(node) => search.stop_accepting(graph, node, event.minutes)
@@ -44,6 +47,8 @@ pub fn best_plan(graph: Graph, destination: Size) -> Plan {
 }
 
 fn Search.new(graph: Graph, destination: Size) -> Search {
+  claim result.fits(graph) and result.plan.destination == destination
+
   var incoming = List.filled(graph.node_count, List<Size>())
   for id, edge in graph.edges { incoming[edge.to].push(id) }
 
@@ -75,9 +80,16 @@ fn Action.tie_break(self) -> (Int, Int) {
   }
 }
 
-fn Search.is_settled(self, node: Size) -> Bool { @plan.outlooks[node] is not none }
+fn Search.is_settled(self, node: Size) -> Bool {
+  require node < @plan.outlooks.size
+
+  @plan.outlooks[node] is not none
+}
 
 fn Search.offer(edit self, graph: Graph, id: Size, minutes: Fraction) {
+  proved require @fits(graph) and id < graph.edges.size
+  claim @fits(graph) and @plan.destination == old @plan.destination
+
   edge = graph.edges[id]
   if @is_settled(edge.from) { return }
   match edge.mode {
@@ -100,6 +112,9 @@ fn Search.offer(edit self, graph: Graph, id: Size, minutes: Fraction) {
 // A node has one of these events for each service that it accepted. Its time only ever falls, so
 // the first to come up is the right one.
 fn Search.stop_accepting(edit self, graph: Graph, node: Size, minutes: Fraction) {
+  proved require @fits(graph) and @can_settle(node)
+  claim @fits(graph) and @plan.destination == old @plan.destination
+
   if @is_settled(node) { return }
   wait = @accepted[node].frequency.inverse()
   for (id, frequency) in @accepted[node].services { @plan.chances[id] = frequency.mul(wait) }
@@ -107,12 +122,44 @@ fn Search.stop_accepting(edit self, graph: Graph, node: Size, minutes: Fraction)
 }
 
 fn Search.settle(edit self, graph: Graph, node: Size, minutes: Fraction, take wait: Fraction) {
+  proved require @fits(graph) and node < graph.node_count
+  claim @fits(graph) and @plan.destination == old @plan.destination
+
   @plan.outlooks[node] = Outlook { minutes, wait, rank: @settled_count }
   @settled_count += 1
   @accepted[node] = Accepted {}
   for id in copy @incoming[node] {
+    invariant @fits(graph)
+
     edge = graph.edges[id]
     if @is_settled(edge.from) { continue }
     @schedule(edge.minutes.add(minutes), :offer(id))
   }
+}
+
+// Every node and edge that the search refers to is one of the graph's.
+spec fn Search.fits(self, graph: Graph) -> Bool {
+  @plan.outlooks.size == graph.node_count
+    and @plan.chances.size == graph.edges.size
+    and @incoming.size == graph.node_count
+    and @accepted.size == graph.node_count
+    and (every ids in @incoming {
+      every id in ids { id < graph.edges.size }
+    })
+    and (every each in @accepted {
+      every (id, _) in each.services { id < graph.edges.size }
+    })
+    and every event in @events.items() {
+      match event.action {
+        :offer(id) => id < graph.edges.size
+        :settle(node) => @can_settle(node)
+      }
+    }
+}
+
+// A node isn't settled by waiting until it has a service to wait for.
+spec fn Search.can_settle(self, node: Size) -> Bool {
+  node < @plan.outlooks.size
+    and node < @accepted.size
+    and (@plan.outlooks[node] is not none or not @accepted[node].frequency.is_zero())
 }
