@@ -31,11 +31,13 @@ type Search {
 pub fn best_plan(graph: Graph, destination: Size) -> Plan {
   require destination < graph.node_count
   claim result.destination == destination
+  claim terminates
 
   var search = Search.new(graph, destination)
   search.settle(graph, destination, Fraction(0), Fraction(0))
   while search.events.pop(comes_first) is some(event) {
     invariant search.fits(graph) and search.plan.destination == destination
+    decreases (search.unsettled(), search.pending())
 
     match event.action {
       :offer(edge) => search.offer(graph, edge, event.minutes)
@@ -89,6 +91,8 @@ fn Search.is_settled(self, node: Size) -> Bool {
 fn Search.offer(edit self, graph: Graph, id: Size, minutes: Fraction) {
   proved require @fits(graph) and id < graph.edges.size
   claim @fits(graph) and @plan.destination == old @plan.destination
+  claim @unsettled() < (old self).unsettled()
+    or (@unsettled() == (old self).unsettled() and @pending() <= (old self).pending() + 1)
 
   edge = graph.edges[id]
   if @is_settled(edge.from) { return }
@@ -114,6 +118,7 @@ fn Search.offer(edit self, graph: Graph, id: Size, minutes: Fraction) {
 fn Search.stop_accepting(edit self, graph: Graph, node: Size, minutes: Fraction) {
   proved require @fits(graph) and @can_settle(node)
   claim @fits(graph) and @plan.destination == old @plan.destination
+  claim @unsettled() < (old self).unsettled() or identical(self, old self)
 
   if @is_settled(node) { return }
   wait = @accepted[node].frequency.inverse()
@@ -124,6 +129,7 @@ fn Search.stop_accepting(edit self, graph: Graph, node: Size, minutes: Fraction)
 fn Search.settle(edit self, graph: Graph, node: Size, minutes: Fraction, take wait: Fraction) {
   proved require @fits(graph) and node < graph.node_count
   claim @fits(graph) and @plan.destination == old @plan.destination
+  claim if (old self).plan.outlooks[node] is none { @unsettled() < (old self).unsettled() }
 
   @plan.outlooks[node] = Outlook { minutes, wait, rank: @settled_count }
   @settled_count += 1
@@ -162,4 +168,13 @@ spec fn Search.can_settle(self, node: Size) -> Bool {
   node < @plan.outlooks.size
     and node < @accepted.size
     and (@plan.outlooks[node] is not none or not @accepted[node].frequency.is_zero())
+}
+
+// The search ends because each event either settles a node, or leaves less work in the queue. An
+// offer counts double, since it may add an event to settle its node.
+
+spec fn Search.unsettled(self) -> Int { @plan.outlooks.count(outlook => outlook is none) }
+
+spec fn Search.pending(self) -> Int {
+  @events.items().sum(event => if event.action is :offer(_) { 2 } else { 1 })
 }
