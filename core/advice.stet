@@ -76,5 +76,4 @@ proof fn others_add_something(edges: [Edge], plan: Plan, ids: [Int], at: Int, co
   chance = chance_of(plan, ids[count - 1])
   algebra.adding_increases(before, chance)
   algebra.adding_increases(chance, before)
-  algebra.commute(before, chance)
 }

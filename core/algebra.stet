@@ -89,9 +89,6 @@ pub proof fn adding_increases(x: Ratio, extra: Ratio) {
   claim x.at_most(x.plus(extra))
   claim extra == whole(0) or not x.plus(extra).at_most(x)
 
-  zero_and_one(x)
-  adding_keeps_order(whole(0), extra, x)
-  adding_keeps_order(extra, whole(0), x)
   if extra.top == 0 { same_value(extra, whole(0), 0, 1) }
 }
 
@@ -100,8 +97,6 @@ pub proof fn dividing_keeps_order(x: Ratio, factor: Ratio, inverse: Ratio, y: Ra
   claim x.at_most(y.times(inverse))
 
   multiplying_keeps_order(inverse, x.times(factor), y)
-  commute(inverse, y)
-  commute(inverse, x.times(factor))
   regroup_product(x, factor, inverse)
   zero_and_one(x)
 }
@@ -115,9 +110,4 @@ pub proof fn cancel_sum(x: Ratio, y: Ratio, extra: Ratio) {
   same_value(x, y, x.top, x.bottom)
 }
 
-pub proof fn add_wholes(a: Int, b: Int) {
-  claim whole(a).plus(whole(b)) == whole(a + b)
-
-  sum_of_quotients(whole(a), a, 1, whole(b), b, 1)
-  same_value(whole(a).plus(whole(b)), whole(a + b), a + b, 1)
-}
+pub proof fn add_wholes(a: Int, b: Int) { claim whole(a).plus(whole(b)) == whole(a + b) }

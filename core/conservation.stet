@@ -77,7 +77,6 @@ proof fn add_up_shares(
   algebra.distribute(here, earlier, chance_of(plan, count - 1))
   algebra.zero_and_one(here.times(earlier))
   algebra.zero_and_one(flow.nodes[graph.edges[count - 1].from].value())
-  algebra.zero_and_one(whole(0))
 }
 
 // Over the nodes below `limit`, those who stay or leave are those who set out or enter.
@@ -136,7 +135,6 @@ proof fn split_nodes(edges: [Edge], taking: [Fraction], end: balance.End, node: 
     == passing(edges, taking, end, 0, node, count)
       .plus(passing(edges, taking, end, node, node + 1, count))
 
-  algebra.zero_and_one(whole(0))
   if count <= 0 { return }
   split_nodes(edges, taking, end, node, count - 1)
   below = passing(edges, taking, end, 0, node, count - 1)
@@ -144,7 +142,6 @@ proof fn split_nodes(edges: [Edge], taking: [Fraction], end: balance.End, node: 
   last = taking[count - 1].value()
   algebra.regroup_sum(below, at, last)
   algebra.regroup_sum(below, last, at)
-  algebra.commute(at, last)
 }
 
 proof fn edges_have_two_ends(graph: Graph, taking: [Fraction], count: Int) {
@@ -163,7 +160,6 @@ pub proof fn total_of_nobody(travelers: [Fraction], count: Int) {
   decreases count
   claim total(travelers, count) == whole(0)
 
-  algebra.zero_and_one(whole(0))
   if count > 0 { total_of_nobody(travelers, count - 1) }
 }
 
@@ -188,5 +184,4 @@ pub proof fn add_to_total(
   (so_far, last) = (total(before, count - 1), before[count - 1].value())
   algebra.regroup_sum(so_far, added, last)
   algebra.regroup_sum(so_far, last, added)
-  algebra.commute(added, last)
 }

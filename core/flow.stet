@@ -24,6 +24,7 @@ pub fn follow(graph: Graph, plan: Plan, take starting: List<Fraction>) -> Flow {
   var flow = Flow { nodes: starting, edges: List.filled(graph.edges.size, Fraction(0)) }
   proof start(graph, initial, flow)
   for at, (_, id) in order {
+    // The nodes always agree with the edges, which are empty until their turn and right after it.
     invariant counts_everybody(graph, initial, flow)
     invariant every other in 0..graph.edges.size {
       accepts(plan, other) or flow.edges[other].value() == whole(0)

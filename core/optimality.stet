@@ -188,7 +188,6 @@ proof fn compare_terms(
   if chance != whole(0) and chance == frequency.times(w) {
     // Both plans count this service, and the other plan's time by it is no better.
     algebra.multiplying_keeps_order(chance, fast, slow)
-    algebra.commute(frequency, w)
     algebra.regroup_product(w, frequency, v)
     algebra.adding_keeps_order(chance.times(fast), chance.times(slow), chance.times(v))
   } else {
@@ -298,7 +297,6 @@ proof fn compare_waits(edges: [Edge], best: Plan, services: [Int], node: Int, co
     algebra.zero_and_one(before.weight)
     algebra.zero_and_one(before.minutes)
     algebra.zero_and_one(minutes)
-    algebra.commute(minutes, whole(0))
   }
 
   quicker = share_of(best, :quicker_services, edge, count - 1)

@@ -24,10 +24,6 @@ pub fn Plan.accepted_edges(self, graph: Graph) -> List<List<Size>> {
 
   var accepted = List.filled(graph.node_count, List<Size>())
   for id, edge in graph.edges {
-    invariant every node, ids in accepted {
-      ids == meaning.accepted_at(graph.edges, self, node, id)
-    }
-
     if not @chances[id].is_zero() { accepted[edge.from].push(id) }
   }
 

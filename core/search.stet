@@ -36,7 +36,6 @@ pub fn best_plan(graph: Graph, destination: Size) -> Plan {
   var search = Search.new(graph, destination)
   search.settle(graph, destination, Fraction(0), Fraction(0))
   while search.events.pop(comes_first) is some(event) {
-    invariant search.fits(graph) and search.plan.destination == destination
     decreases (search.unsettled(), search.pending())
 
     match event.action {
@@ -135,8 +134,6 @@ fn Search.settle(edit self, graph: Graph, node: Size, minutes: Fraction, take wa
   @settled_count += 1
   @accepted[node] = Accepted {}
   for id in copy @incoming[node] {
-    invariant @fits(graph)
-
     edge = graph.edges[id]
     if @is_settled(edge.from) { continue }
     @schedule(edge.minutes.add(minutes), :offer(id))

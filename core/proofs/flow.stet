@@ -48,7 +48,6 @@ proof fn nobody_enters(edges: [Edge], taking: [Fraction], node: Int, count: Int)
   decreases count
   claim passing(edges, taking, :to, node, node + 1, count) == whole(0)
 
-  algebra.zero_and_one(whole(0))
   if count > 0 { nobody_enters(edges, taking, node, count - 1) }
 }
 
@@ -80,5 +79,4 @@ proof fn fill_edge(
   algebra.zero_and_one(so_far)
   algebra.regroup_sum(so_far, added, last)
   algebra.regroup_sum(so_far, last, added)
-  algebra.commute(added, last)
 }
