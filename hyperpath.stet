@@ -86,7 +86,11 @@ pub type Network {
   claim every name, node in @nodes { node < @names.size and @names[node] == name }
   claim every node, name in @names { @nodes.get(name) == node }
 
-pub fn Network.new() -> Network { Network { nodes: Map(), names: [], graph: Graph.new() } }
+pub fn Network.new() -> Network {
+  claim result.nodes.is_empty() and result.graph.edges.is_empty()
+
+  Network { nodes: Map(), names: [], graph: Graph.new() }
+}
 
 // Adds a service whose vehicles arrive at random. If it's refused, the network is unchanged.
 pub fn Network.add_service(
@@ -375,6 +379,9 @@ spec fn Network.gained(
     and @nodes.get(from) == @graph.edges[id].from
     and @nodes.get(to) == @graph.edges[id].to
     and @graph.edges[id].minutes.value() == ratio.quotient(time.micros(), 1m.micros())
+    and every name: Text {
+      @nodes.has(name) == (earlier.nodes.has(name) or name == from or name == to)
+    }
 }
 
 // Whether this many travelers can set out from the origin and arrive.
