@@ -48,7 +48,8 @@ A `Fraction` prints as `111/4`, and has `to_float()`, `to_fixed(places)`, `compa
 These calls fail on a negative time or count, a period that isn't positive, a name that no edge has,
 an id that no edge has, and travelers who have no way to the destination. A strategy only knows the
 network as it was when `strategy_to` was called, so it also refuses a node or an edge that was added
-afterward.
+afterward. Asking for a value that can't exist panics instead: a negative `EdgeId` or `Fraction`, a
+denominator of zero, or the `inverse` of zero.
 
 ## The model
 - Services arrive at random, so one that comes every 10 minutes is a wait of 10 minutes on average,
@@ -67,21 +68,42 @@ how much the frequencies differ. A grid of 22,500 nodes, with a wait at each and
 to the second, takes 16 s. Rounding periods to whole minutes keeps the fractions shorter.
 
 ## What's proved
-The search itself isn't proved. Instead its answer is **checked on every call** of `strategy_to`,
-which would panic rather than return a wrong one. It's proved that in any strategy that passes:
-- Taking an accepted edge is at least as quick as its node's expected time, which for a service is
-  the same as beating or tying a wait for the others.
-- The chances add up to exactly one at each node that has an expected time, except the destination.
-  Elsewhere they're all zero.
-- Adding a service or a walk never makes an expected time worse, or cuts a node off.
-- The times are those of following the advice, which never goes in a circle. No other way of
-  choosing edges without circles is quicker, or arrives from a node that's said to be cut off.
+**Checked on every call.** The search isn't proved to find the best strategy. Instead `strategy_to`
+checks its answer, and would panic rather than return a wrong one.
 
-The first three are in proved.stet, and the last is in core/meaning.stet and core/optimality.stet.
-It's also proved that adding, multiplying and comparing fractions is exact, that an edge is stored
-as it was given, and that a refused edge changes nothing.
+**Proved of every strategy that it returns,** and so of what `choices`, `chance`, `wait_minutes` and
+`expected_minutes` say:
+1. Taking any of a node's choices beats or ties waiting for the other services there, whichever of
+   them one would wait for.
+2. The chances add up to exactly one at each node that has an expected time, except the destination.
+   Elsewhere they're all zero. `choices` lists just the edges whose chance isn't zero, in order,
+   each with that chance and the name of the node where it ends.
+3. Adding a service or a walk never makes an expected time worse, or cuts a node off.
+4. A node's expected time is its wait plus the average time by its choices. Those are one walk with
+   no wait, or services that each have a chance of their frequency times the wait. No other way of
+   choosing edges without circles is quicker, or arrives from a node that's said to be cut off.
+5. A traveler who has an expected time and follows the choices is never at the same node twice, and
+   only runs out of choices at the destination.
+6. In `spread`, the count at the destination is exactly the number who set out. Every node counts
+   just those who start there or come in, and except at the destination they all leave, by the
+   strategy's chances.
 
-These are only tested, mostly on generated networks and against a model that tries the sets of
-services one by one: that the search always passes the check, how ties are broken, the lists from
-`choices`, all of `spread` (including that everybody arrives), and that fractions are in lowest
-terms and print and round correctly.
+The claims on each call, including rule 6, are in hyperpath.stet. Rules 1 to 5 are in proved.stet,
+and the proof that no other way is quicker is in core/optimality.stet.
+
+**Also proved:**
+- Each call fails in exactly the cases that are listed above. An edge is stored as it was given, and
+  a refused edge changes nothing.
+- Adding, multiplying, inverting and comparing fractions is exact, given the claims of Stet's `big`.
+- The search always ends, and no index or division in the package's own code can panic. That leaves
+  the check above, and a few checks on the answers of `big`, whose `gcd` is only tested.
+
+**Only tested:**
+- That the search always passes the check, so that `strategy_to` doesn't panic. Networks of up to 24
+  nodes are compared with a model that tries the sets of services one by one. Their times and
+  frequencies range from round ones to the extremes that a call accepts, and some are made to tie or
+  to miss by a microsecond. Larger ones, of up to 50,000 nodes, only have to pass the check.
+- How ties are broken.
+- Which failure a call gives and its message, and what `once_every` and `per_hour` make.
+- That fractions are in lowest terms, so that `==` compares their values, and that they print and
+  round correctly.
