@@ -117,6 +117,11 @@ test "a strategy refuses the edges and nodes that were added afterward" {
   expect network.strategy_to("B").chance(late) == Fraction(1)
 }
 
+test "an id that no edge has is refused, however far out it is" {
+  id: Int = each(Int.min_value(), -1, 10, (1 << 56) + 1, Int.max_value())
+  expect paper.network().strategy_to("B").chance(id) fails UnknownEdge { id }
+}
+
 test "the longest times and the most extreme frequencies don't overflow" {
   longest = (1 << 60) * 1us
   var network = Network.new()
