@@ -255,3 +255,13 @@ fn is_as_quick(
   )
   proof_only(is_no_worse(after, before))
 }
+
+// Whatever name or number a caller looks up in a strategy, they get an answer or a failure.
+pub fn no_lookup_panics(strategy: Strategy, name: Str, id: Int) {
+  claim never panics
+
+  _ = strategy.expected_minutes(name) catch _ {}
+  _ = strategy.wait_minutes(name) catch _ {}
+  _ = strategy.choices(name) catch _ {}
+  _ = strategy.chance(id) catch _ {}
+}
