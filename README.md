@@ -48,8 +48,8 @@ A `Fraction` prints as `111/4`, and has `to_float()`, `to_fixed(places)`, `compa
 These calls fail on a negative time or count, a period that isn't positive, a name that no edge has,
 an id that no edge has, and travelers who have no way to the destination. A strategy only knows the
 network as it was when `strategy_to` was called, so it also refuses a node or an edge that was added
-afterward. Asking for a value that can't exist panics instead: a negative `EdgeId` or `Fraction`, a
-denominator of zero, or the `inverse` of zero.
+afterward. Asking for a value that can't exist panics instead: a negative `Fraction`, a denominator of
+zero, the `inverse` of zero, or a negative number of places in `to_fixed`.
 
 ## The model
 - Services arrive at random, so one that comes every 10 minutes is a wait of 10 minutes on average,
@@ -94,6 +94,8 @@ and the proof that no other way is quicker is in core/optimality.stet.
 **Also proved:**
 - Each call fails in exactly the cases that are listed above. An edge is stored as it was given, and
   a refused edge changes nothing.
+- `expected_minutes`, `wait_minutes`, `choices` and `chance` never panic, whatever name or number
+  they're given.
 - Adding, multiplying, inverting and comparing fractions is exact, given the claims of Stet's `big`.
 - The search always ends, and no index or division in the package's own code can panic. That leaves
   the check above, and a few checks on the answers of `big`, whose `gcd` is only tested.

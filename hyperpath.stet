@@ -70,7 +70,7 @@ UnknownNode is Shown {
 }
 
 // The network had no edge with this id when the strategy was found.
-pub data UnknownEdge { id: EdgeId }
+pub data UnknownEdge { id: Int }
 
 UnknownEdge is Shown {
   fn text(self) -> Text { "the network had no edge {@id} when this strategy was found" }
@@ -207,8 +207,9 @@ pub fn Strategy.wait_minutes(self, at: Str) -> Fraction? fails UnknownNode {
 
 // Returns the chance that a traveler who is where this edge starts leaves by it. It fails for
 // an edge that was added afterward, since a chance of zero would say that it isn't worth taking.
-pub fn Strategy.chance(self, edge: EdgeId) -> Fraction fails UnknownEdge {
-  claim succeeds == (edge < @network.graph.edges.size)
+// It takes any Int, since turning one into an EdgeId could panic before it was refused.
+pub fn Strategy.chance(self, edge: Int) -> Fraction fails UnknownEdge {
+  claim succeeds == (0 <= edge < @network.graph.edges.size)
   claim if succeeds { result.value() == meaning.chance_of(@plan, edge) }
 
   @plan.chances.get(edge) else fail UnknownEdge { id: edge }
