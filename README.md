@@ -75,9 +75,10 @@ checks its answer, and would panic rather than return a wrong one.
 `expected_minutes` say:
 1. Taking any of a node's choices beats or ties waiting for the other services there, whichever of
    them one would wait for.
-2. The chances add up to exactly one at each node that has an expected time, except the destination.
-   Elsewhere they're all zero. `choices` lists just the edges whose chance isn't zero, in order,
-   each with that chance and the name of the node where it ends.
+2. Every node from which walks and running services lead to the destination has an expected time.
+   The chances add up to exactly one at each node that has one, except the destination. Elsewhere
+   they're all zero. `choices` lists just the edges whose chance isn't zero, in order, each with
+   that chance and the name of the node where it ends.
 3. Adding a service or a walk never makes an expected time worse, or cuts a node off.
 4. A node's expected time is its wait plus the average time by its choices. Those are one walk with
    no wait, or services that each have a chance of their frequency times the wait. No other way of

@@ -27,6 +27,26 @@ pub fn chances_add_up_to_one(network: Network, destination: Str, name: Str) -> P
   proof_only(total.value() == whole(if is_on_the_way { 1 } else { 0 }))
 }
 
+// Nobody who has a way to the destination is told that there's none. The route is a list of edges,
+// from the last to the first, and is followed for as long as they join up and run.
+pub fn a_node_with_a_route_has_a_time(network: Network, destination: Str, route: [Size]) -> Bool {
+  claim succeeds == network.nodes.has(destination)
+  claim if succeeds { result }
+
+  strategy = network.strategy_to(destination)
+  var here: Text = destination
+  for id in route {
+    invariant network.nodes.has(here) and meaning.reaches(strategy.plan, network.nodes[here])
+
+    edge = network.graph.edges.get(id) else break
+    if network.nodes.get(here) != edge.to { break }
+    if edge.mode is :service(frequency) and frequency.is_zero() { break }
+    here = network.names[edge.from]
+  }
+
+  strategy.expected_minutes(here) is not none
+}
+
 // The chances in a node's choices add up to one, and its expected time is its wait plus the average
 // time by those choices. At the destination and where there's no way to it, there are no choices.
 pub fn the_choices_take_the_expected_time(strategy: Strategy, at: Str) -> ProofOnly<Bool> {
