@@ -58,8 +58,9 @@ zero, the `inverse` of zero, or a negative number of places in `to_fixed`.
   its own at each stop. Board by a service that takes no time, and ride and get off by walks.
 - A traveler either walks at once or waits for services. A walk that ties with waiting is taken,
   and of several equal walks, the first that was added. A service that ties with waiting for the
-  others is accepted. But any tie over an edge that takes no time may be passed over, so that
-  nobody goes in circles.
+  others is accepted. But a tie over an edge that takes no time may be passed over, so that nobody
+  goes in circles. A traveler who waits is still told to board a line if its ride takes time and
+  ties, though the boarding itself takes none.
 
 ## Speed
 A strategy for a city of 10,000 stops (50,000 nodes and 158,000 edges) takes about 0.4 s, and for

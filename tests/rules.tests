@@ -136,22 +136,27 @@ fn expect_sound_waiting(links: [Link], strategy: Strategy, times: [Exact?], node
       expect beats_or_ties
       expect exact_of(strategy.chance(ride.edge)) == ride.rate.over(rate)
     } else if beats_or_ties {
-      // Only a tie over an edge that takes no time may be passed over.
+      // Only a tie over an edge that takes no time may be passed over, and not if it boards a line
+      // that's worth riding.
       expect ride.minutes == times[node] and links[ride.edge].time == 0s
+      expect first_tying_walk(links, times, links[ride.edge].to) is none
     }
   }
 }
 
-// A walk that takes time and ties is never passed over, except for an earlier one.
-fn expect_first_tying_walk(links: [Link], choices: [Choice], times: [Exact?], node: Int) {
-  tying = links.find_where(link => {
+// Returns the first of a node's walks that takes time and is a best way to leave it.
+fn first_tying_walk(links: [Link], times: [Exact?], node: Int) -> Size? {
+  links.find_where(link => {
     link.from == node
       and link.frequency is none
       and link.time > 0s
       and time_by(link, times) == times[node]
   })
+}
 
-  if tying is some(first) {
+// A walk that takes time and ties is never passed over, except for an earlier one.
+fn expect_first_tying_walk(links: [Link], choices: [Choice], times: [Exact?], node: Int) {
+  if first_tying_walk(links, times, node) is some(first) {
     expect choices is [only] and links[only.edge].frequency is none and only.edge <= first
   }
 }

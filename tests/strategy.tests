@@ -81,6 +81,23 @@ test "boarding takes no time, and is still accepted if the ride ties" {
   expect advice(network.strategy_to("B"), "A") == "0: 1/2, 1: 1/2"
 }
 
+test "every line whose ride ties is boarded, wherever it comes among the edges" {
+  var network = Network.new()
+  direct = each(0..4)
+  for line in 0..4 {
+    if line == direct {
+      network.add_service("A", "B", 5m, per_hour(6))
+    } else {
+      network.add_service("A", "on {line}", 0s, per_hour(6))
+      network.add_walk("on {line}", "A", 0s)
+      network.add_walk("on {line}", "B", 15m)
+    }
+  }
+
+  chances = network.strategy_to("B").choices("A").map(choice => choice.chance)
+  expect chances == List.filled(4, Fraction(1, 4))
+}
+
 test "a node is cut off if its edges lead elsewhere or never run" {
   var network = Network.new()
   network.add_service("A", "B", 1m, per_hour(0))
