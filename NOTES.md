@@ -21,3 +21,6 @@
    quicker.
 5. The advice never sends me around in a circle.
 6. Every traveler who sets out arrives. None is lost or made up on the way.
+
+## Other rules
+- Names are compared exactly, so "Home", "home" and "Home " are three nodes.
