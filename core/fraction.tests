@@ -42,6 +42,11 @@ test "long fractions of the same value are equal, however they were made" (seed:
   expect a.mul(share).add(b.mul(share)) == Fraction(1)
 }
 
+// Both parts are exact as floats, and dividing two floats rounds to the nearest.
+test "a fraction's float is the nearest one" (top: u32, bottom: Positive) {
+  expect Fraction(top, bottom).to_float() == F64(top) / F64(bottom)
+}
+
 // The search orders times by their floats wherever those differ.
 test "a larger fraction never has a smaller float" (seed: u32, shift: u8) {
   var rng = random.new(seed)
@@ -60,6 +65,7 @@ test "a difference that no float could hold isn't lost" {
   more = Fraction(1).add(tiny)
   expect more.compare(Fraction(1)) == 1 and more != Fraction(1)
   expect more.to_float() == 1.0
+  expect tiny.to_float() == 0.0
   expect tiny.inverse().to_float() == F64.infinity()
   expect tiny.mul(tiny.inverse()) == Fraction(1)
 }
