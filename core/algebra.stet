@@ -88,8 +88,6 @@ pub proof fn adding_increases(x: Ratio, extra: Ratio) {
   require extra.top >= 0
   claim x.at_most(x.plus(extra))
   claim extra == whole(0) or not x.plus(extra).at_most(x)
-
-  if extra.top == 0 { same_value(extra, whole(0), 0, 1) }
 }
 
 pub proof fn dividing_keeps_order(x: Ratio, factor: Ratio, inverse: Ratio, y: Ratio) {

@@ -274,10 +274,7 @@ proof fn compare_waits(edges: [Edge], best: Plan, services: [Int], node: Int, co
   )
 
   v = minutes_from(best, node)
-  if count <= 0 {
-    algebra.zero_and_one(v)
-    return
-  }
+  if count <= 0 { return }
 
   compare_waits(edges, best, services, node, count - 1)
   edge = edges[count - 1]
