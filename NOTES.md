@@ -1,26 +1,30 @@
 # Notes
 
 ## Open questions
-- SPEC.md accepts a service "only if" it beats or ties waiting for the others, and doesn't say that
-  every tie has to be accepted. Accepting them all can send travelers around a loop of edges that
-  take no time, such as boarding a bus and stepping straight off it. So a tie is accepted, except
-  that one over an edge that takes no time may be passed over. That can happen where there's no
-  loop too, and then depends on the order in which edges were added. Say that A and C each have the
-  same service to B, and A has an equally frequent one to C that takes no time. Half of A's
-  travelers go by C if C was named before A, and none do otherwise. Their time is the same. Should
-  such a tie always be accepted unless it's on a loop?
-- SPEC.md doesn't say whether travelers spread out in whole numbers. They don't here: the counts
-  are exact averages, so one traveler can be half on each of two services.
+- The ticket on lines has the advice include lines and a spread give their loads, and also says that
+  existing programs need no change. A new field in `Choice` or `Spread` would stop a program from
+  compiling if it takes one apart, as in `Spread { by_edge, by_node } = …`. So `choices` and `spread`
+  keep their types, and two new calls, `advice` and `loads`, give the same with the lines as well.
+  Should the old calls take over the new answers, in a version that may break such programs?
 
 ## Rules that must always hold
-1. I'm only told to board a service if that beats or ties waiting for the others.
-2. Wherever I can reach the destination from, my chances of leaving by each edge add up to exactly
-   one. At the destination, and where there's no way to it, I take no edge.
-3. Adding a service never makes my expected time worse.
+1. I'm only told to board a service or a line if that beats or ties waiting for the others.
+2. Wherever I can reach the destination from, my chances of leaving by each edge and line add up to
+   exactly one. At the destination, and where there's no way to it, I take none.
+3. Adding a service or a line never makes my expected time worse.
 4. The expected time that I'm given is what following the advice takes, and no other advice is
    quicker.
-5. The advice never sends me around in a circle.
+5. The advice never sends me around in a circle. Riding through a stop isn't being there.
 6. Every traveler who sets out arrives. None is lost or made up on the way.
+7. On every line, the load leaving a stop is the load arriving, less those who get off, plus those
+   who get on. A line starts and ends empty.
+8. Every traveler in a table arrives or is listed as unserved. Waiting, riding and walking add up to
+   exactly the served travelers' expected times.
 
 ## Other rules
-- Names are compared exactly, so "Home", "home" and "Home " are three nodes.
+- Names are compared exactly, so "Home", "home" and "Home " are three nodes. The same goes for
+  lines, and a line may have the name of a node.
+- A tie over an edge that takes no time may be passed over even where there's no loop, and whether
+  it is can depend on the order in which edges were added.
+- The stops of a line that has no departures are still nodes, and the line is listed with no load.
+- If a table has several bad rows, the failure is about the first.
