@@ -5,6 +5,8 @@ pub module
 // This covers the modules in core/ too, so no index or division there can surprise a caller.
 must only panic explicitly
 
+part lines
+
 import ./core/algebra
 import ./core/balance
 import ./core/check
@@ -12,6 +14,7 @@ import ./core/conservation
 import ./core/flow
 import ./core/fraction
 import ./core/graph { Edge, Graph, Mode }
+import ./core/line { Line }
 import ./core/meaning
 import ./core/plan { Plan }
 import ./core/ratio { whole }
@@ -23,7 +26,8 @@ pub type Fraction = fraction.Fraction
 // A Fraction's `value()`, for claims.
 pub type Ratio = ratio.Ratio
 
-// Edges are numbered from 0, in the order in which they were added to their network.
+// Edges are numbered from 0, in the order in which they were added to their network. A line uses
+// up no ids.
 pub type EdgeId = Size
 
 // A service departs this many times in each period, on average. With no departures, it never comes.
@@ -62,7 +66,7 @@ BadEdge is Shown {
   }
 }
 
-// No edge of the network starts or ends at this name.
+// No edge or line of the network names this node.
 pub data UnknownNode { name: Text }
 
 UnknownNode is Shown {
@@ -76,20 +80,38 @@ UnknownEdge is Shown {
   fn text(self) -> Text { "the network had no edge {@id} when this strategy was found" }
 }
 
-// Named nodes, joined by one-way edges. A node exists once an edge has named it.
+// What an edge of the graph stands for: one that the caller added, or a part of one of the lines.
+internal type Role = edge(EdgeId) | line(Size)
+
+// Named nodes, joined by one-way edges and lines. A node exists once one of those has named it.
+// The graph has nodes and edges for the lines too, which callers never see.
 pub type Network {
   internal readonly nodes: Map<Text, Size>,
-  internal readonly names: List<Text>,
+  internal readonly names: List<Text?>,  // A node that's aboard a line has none.
   internal readonly graph: Graph,
+  internal readonly roles: List<Role>,
+  internal readonly positions: List<Size>,  // Where each EdgeId is among the graph's edges.
+  internal readonly lines: List<Line>,
+  internal readonly line_numbers: Map<Text, Size>,
 }
   claim @names.size == @graph.node_count
   claim every name, node in @nodes { node < @names.size and @names[node] == name }
-  claim every node, name in @names { @nodes.get(name) == node }
+  claim every node, entry in @names {
+    if entry is some(name) { @nodes.get(name) == node }
+  }
 
 pub fn Network.new() -> Network {
-  claim result.nodes.is_empty() and result.graph.edges.is_empty()
+  claim result.nodes.is_empty() and result.graph.edges.is_empty() and result.lines.is_empty()
 
-  Network { nodes: Map(), names: [], graph: Graph.new() }
+  Network {
+    nodes: Map(),
+    names: [],
+    graph: Graph.new(),
+    roles: [],
+    positions: [],
+    lines: [],
+    line_numbers: Map(),
+  }
 }
 
 // Adds a service whose vehicles arrive at random. If it's refused, the network is unchanged.
@@ -108,7 +130,7 @@ pub fn Network.add_service(
   }
 
   claim if succeeds {
-    @graph.edges[result].mode is :service(rate)
+    @graph.edges[@positions[result]].mode is :service(rate)
       and rate.value().is_quotient(frequency.departures * 1m.micros(), frequency.period.micros())
   }
 
@@ -117,8 +139,8 @@ pub fn Network.add_service(
   @add_edge(from, to, travel_time, :service(frequency.per_minute()))
 }
 
-// Adds an edge that's always available, such as a footpath, or staying aboard to the next stop. If
-// it's refused, the network is unchanged.
+// Adds an edge that's always available, such as a footpath. If it's refused, the network is
+// unchanged.
 pub fn Network.add_walk(edit self, from: Str, to: Str, travel_time: Duration) -> ignorable EdgeId
     fails BadEdge {
   claim fails == (travel_time < 0s)
@@ -128,7 +150,7 @@ pub fn Network.add_walk(edit self, from: Str, to: Str, travel_time: Duration) ->
     @gained(old self, result, from, to, travel_time)
   }
 
-  claim if succeeds { @graph.edges[result].mode is :walk }
+  claim if succeeds { @graph.edges[@positions[result]].mode is :walk }
 
   @add_edge(from, to, travel_time, :walk)
 }
@@ -138,7 +160,16 @@ fn Network.add_edge(edit self, from: Str, to: Str, travel_time: Duration, take m
   if travel_time < 0s { fail :negative_travel_time }
   start = @find_or_add_node(from)
   end = @find_or_add_node(to)
-  @graph.add_edge(Edge { from: start, to: end, minutes: in_minutes(travel_time), mode })
+  id = @positions.size
+  @positions.push(@graph.add_edge(Edge {
+    from: start,
+    to: end,
+    minutes: in_minutes(travel_time),
+    mode,
+  }))
+
+  @roles.push(:edge(id))
+  id
 }
 
 fn Network.find_or_add_node(edit self, name: Str) -> Size {
@@ -159,8 +190,12 @@ fn Network.node(self, name: Str) -> Size fails UnknownNode {
   @nodes.get(name) else fail UnknownNode { name }
 }
 
-// Which edges to accept at every node, on the way to one destination. It doesn't see edges that are
-// added to its network afterward.
+fn Network.name_of(self, node: Size) -> Text {
+  @names[node] else panic("a caller only hears of nodes that have names")
+}
+
+// Which edges to accept at every node, on the way to one destination. It doesn't see edges or lines
+// that are added to its network afterward.
 pub type Strategy {
   internal readonly network: Network,
   internal readonly plan: Plan,
@@ -209,10 +244,12 @@ pub fn Strategy.wait_minutes(self, at: Str) -> Fraction? fails UnknownNode {
 // an edge that was added afterward, since a chance of zero would say that it isn't worth taking.
 // It takes any Int, since turning one into an EdgeId could panic before it was refused.
 pub fn Strategy.chance(self, edge: Int) -> Fraction fails UnknownEdge {
-  claim succeeds == (0 <= edge < @network.graph.edges.size)
-  claim if succeeds { result.value() == meaning.chance_of(@plan, edge) }
+  claim succeeds == (0 <= edge < @network.positions.size)
+  claim if succeeds {
+    result.value() == meaning.chance_of(@plan, @network.positions[edge])
+  }
 
-  @plan.chances.get(edge) else fail UnknownEdge { id: edge }
+  @plan.chances[@network.positions.get(edge) else fail UnknownEdge { id: edge }]
 }
 
 // Returns the edges to accept at a node, in the order in which they were added: either one walk, or
@@ -223,20 +260,22 @@ pub fn Strategy.choices(self, at: Str) -> List<Choice> fails UnknownNode {
 
   claim succeeds == @network.nodes.has(at)
   claim if succeeds {
-    result.map(choice => choice.edge)
+    result.map(choice => @network.positions[choice.edge])
       == meaning.accepted_at(edges, @plan, @network.nodes[at], edges.size)
+        .filter(id => @network.roles[id] is :edge(_))
   }
 
   claim if succeeds {
     every choice in result {
-      choice.edge < edges.size
-        and @network.nodes.get(choice.to) == edges[choice.edge].to
-        and choice.chance.value() == meaning.chance_of(@plan, choice.edge)
+      @network.positions.get(choice.edge) is some(id)
+        and @network.nodes.get(choice.to) == edges[id].to
+        and choice.chance.value() == meaning.chance_of(@plan, id)
     }
   }
 
-  @accepted[@network.node(at)].map(edge => {
-    Choice { edge, to: @network.names[@network.graph.edges[edge].to], chance: @plan.chances[edge] }
+  @accepted[@network.node(at)].filter_map(id => {
+    :edge(edge) = @network.roles[id] else return none
+    Choice { edge, to: @network.name_of(@network.graph.edges[id].to), chance: @plan.chances[id] }
   })
 }
 
@@ -261,24 +300,24 @@ BadOrigin is Shown {
 // leaving them out would understate the demand.
 pub fn Strategy.spread(self, travelers: [(Str, Int)]) -> Spread fails UnknownNode | BadOrigin {
   spec graph = @network.graph
-  spec names = @network.names
 
   claim succeeds == every (origin, count) in travelers { @can_send(origin, count) }
 
   // There's a count for each edge and each node, and for nothing else.
   claim if succeeds {
-    result.by_edge.size == graph.edges.size
+    result.by_edge.size == @network.positions.size
       and every name: Text { result.by_node.has(name) == @network.nodes.has(name) }
   }
 
   // Every traveler who sets out arrives.
   claim if succeeds {
-    result.count_at(names[@plan.destination]) == whole(travelers.sum(((_, count)) => count))
+    result.count_at(@network.name_of(@plan.destination))
+      == whole(travelers.sum(((_, count)) => count))
   }
 
   // Nobody is made up or lost at any node on the way.
-  claim if succeeds {
-    every node, name in names {
+  claim if succeeds and @network.lines.is_empty() {
+    every name, node in @network.nodes {
       result.count_at(name)
           == whole(setting_out(travelers, name)).plus(balance.entering(graph, result.by_edge, node))
         and balance.leaving(graph, result.by_edge, node)
@@ -288,9 +327,9 @@ pub fn Strategy.spread(self, travelers: [(Str, Int)]) -> Spread fails UnknownNod
 
   // Travelers leave a node by the strategy's chances.
   claim if succeeds {
-    every id, edge in graph.edges {
-      result.by_edge[id].value()
-        == result.count_at(names[edge.from]).times(meaning.chance_of(@plan, id))
+    every edge, id in @network.positions {
+      result.by_edge[edge].value() == result.count_at(@network.name_of(graph.edges[id].from))
+        .times(meaning.chance_of(@plan, id))
     }
   }
 
@@ -299,7 +338,7 @@ pub fn Strategy.spread(self, travelers: [(Str, Int)]) -> Spread fails UnknownNod
   counted = flow.follow(@network.graph, @plan, starting)
   proof conservation.everybody_arrives(graph, @plan, placed, counted)
   flow.Flow { nodes, edges } = take counted
-  Spread { by_edge: edges, by_node: @network.by_name(nodes) }
+  Spread { by_edge: @network.by_id(edges), by_node: @network.by_name(nodes) }
 }
 
 // Returns the number of travelers who set out from each node.
@@ -338,10 +377,19 @@ fn Strategy.place(self, travelers: [(Str, Int)]) -> List<Fraction> fails Unknown
   starting
 }
 
+fn Network.by_id(self, take counts: List<Fraction>) -> List<Fraction> {
+  var listed = List<Fraction>()
+  for id, count in take counts {
+    if @roles[id] is :edge(_) { listed.push(count) }
+  }
+
+  listed
+}
+
 fn Network.by_name(self, take counts: List<Fraction>) -> Map<Text, Fraction> {
   require counts.size == @names.size
   claim every name: Text { result.has(name) == @nodes.has(name) }
-  claim every node, name in @names { result.get(name) == (old counts)[node] }
+  claim every name, node in @nodes { result.get(name) == (old counts)[node] }
 
   var named = Map<Text, Fraction>()
   for node, count in take counts {
@@ -349,9 +397,11 @@ fn Network.by_name(self, take counts: List<Fraction>) -> Map<Text, Fraction> {
       named.has(name) == (@nodes.get(name) is some(other) and other < node)
     }
 
-    invariant every other in 0..node { named.get(@names[other]) == (old counts)[other] }
+    invariant every name, other in @nodes {
+      other >= node or named.get(name) == (old counts)[other]
+    }
 
-    named[@names[node]] = count
+    if @names[node] is some(name) { named[name] = count }
   }
 
   named
@@ -374,12 +424,15 @@ spec fn Network.gained(
   to: Str,
   time: Duration,
 ) -> Bool {
+  added = earlier.graph.edges.size
   @includes(earlier)
-    and id == earlier.graph.edges.size
-    and @graph.edges.size == id + 1
-    and @nodes.get(from) == @graph.edges[id].from
-    and @nodes.get(to) == @graph.edges[id].to
-    and @graph.edges[id].minutes.value() == ratio.quotient(time.micros(), 1m.micros())
+    and id == earlier.positions.size
+    and @positions == earlier.positions + [added]
+    and @lines == earlier.lines
+    and @graph.edges.size == added + 1
+    and @nodes.get(from) == @graph.edges[added].from
+    and @nodes.get(to) == @graph.edges[added].to
+    and @graph.edges[added].minutes.value() == ratio.quotient(time.micros(), 1m.micros())
     and every name: Text {
       @nodes.has(name) == (earlier.nodes.has(name) or name == from or name == to)
     }
@@ -391,8 +444,8 @@ spec fn Strategy.can_send(self, origin: Str, count: Int) -> Bool {
     and (count == 0 or (count > 0 and meaning.reaches(@plan, node)))
 }
 
-spec fn setting_out(travelers: [(Str, Int)], name: Str) -> Int {
-  travelers.sum(((origin, count)) => if origin == name { count } else { 0 })
+spec fn setting_out(travelers: [(Str, Int)], name: Str?) -> Int {
+  travelers.sum(((origin, count)) => if name == origin { count } else { 0 })
 }
 
 spec fn Spread.count_at(self, name: Str) -> Ratio {

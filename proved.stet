@@ -41,7 +41,7 @@ pub fn a_node_with_a_route_has_a_time(network: Network, destination: Str, route:
     edge = network.graph.edges.get(id) else break
     if network.nodes.get(here) != edge.to { break }
     if edge.mode is :service(frequency) and frequency.is_zero() { break }
-    here = network.names[edge.from]
+    here = network.names[edge.from] else break
   }
 
   strategy.expected_minutes(here) is not none
@@ -180,7 +180,7 @@ pub fn a_choice_beats_or_ties_waiting(strategy: Strategy, at: Str, others: [Int]
 
     if edge.from == node and others.has(id) and edge.mode is :service(frequency) {
       // Boarding a service that's a dead end could only make the wait worse.
-      onward = strategy.expected_minutes(strategy.network.names[edge.to]) else continue
+      onward = strategy.plan.outlooks[edge.to]?.minutes else continue
       combined = combined.add(frequency)
       weighted = weighted.add(frequency.mul(edge.minutes.add(onward)))
     }

@@ -16,3 +16,13 @@ pub fn network() -> Network {
   lines.add_service("Y", "B", 10m, once_every(3m))       // 9
   lines
 }
+
+// The same four lines, each added by one call.
+pub fn with_lines() -> Network {
+  var lines = Network.new()
+  lines.add_line("1", ["A", "B"], [25m], once_every(6m))
+  lines.add_line("2", ["A", "X", "Y"], [7m, 6m], once_every(6m))
+  lines.add_line("3", ["X", "Y", "B"], [4m, 4m], once_every(15m))
+  lines.add_line("4", ["Y", "B"], [10m], once_every(3m))
+  lines
+}
