@@ -254,7 +254,7 @@ pub fn Strategy.chance(self, edge: Int) -> Fraction fails UnknownEdge {
 
 // Returns the edges to accept at a node, in the order in which they were added: either one walk, or
 // services of which the traveler boards the first to come. There are none at the destination, or
-// where there's no way to it.
+// where there's no way to it. This leaves out the lines to accept, which `advice` has too.
 pub fn Strategy.choices(self, at: Str) -> List<Choice> fails UnknownNode {
   spec edges = @network.graph.edges
 
@@ -277,6 +277,32 @@ pub fn Strategy.choices(self, at: Str) -> List<Choice> fails UnknownNode {
     :edge(edge) = @network.roles[id] else return none
     Choice { edge, to: @network.name_of(@network.graph.edges[id].to), chance: @plan.chances[id] }
   })
+}
+
+// An edge by its id, or a line by its name.
+pub type Way = edge(EdgeId) | line(Text)
+
+// An edge or a line to accept, where it leads or where to get off, and the chance that it's the one
+// that the traveler leaves by.
+pub data Move { way: Way, to: Text, chance: Fraction }
+
+// Returns the edges and lines to accept at a node, in the order in which they were added: either
+// one walk, or services and lines of which the traveler boards the first to come. There are none at
+// the destination, or where there's no way to it.
+pub fn Strategy.advice(self, at: Str) -> List<Move> fails UnknownNode {
+  @accepted[@network.node(at)].map(id => @move_by(id))
+}
+
+fn Strategy.move_by(self, id: Size) -> Move {
+  (way, to) = match @network.roles[id] {
+    :edge(edge) => (Way.edge(edge), @network.graph.edges[id].to)
+    :line(number) => {
+      line = @network.lines[number]
+      (Way.line(line.name), line.stops[line.exit(@plan, id - line.first_edge)])
+    }
+  }
+
+  Move { way, to: @network.name_of(to), chance: @plan.chances[id] }
 }
 
 // Expected numbers of travelers, which needn't be whole. `by_edge` is indexed by EdgeId. `by_node`

@@ -6,6 +6,7 @@
 // They can get off by a walk that takes no time.
 import ./fraction { Fraction }
 import ./graph { Edge, Graph }
+import ./plan { Plan }
 
 // A line's nodes are numbered in a row, and so are its edges.
 pub data Line {
@@ -51,4 +52,13 @@ pub fn Line.add_to(self, edit graph: Graph) {
   for i, stop in @stops[1..] {
     _ = graph.add_edge(Edge { from: @aboard(i), to: stop, minutes: Fraction(0), mode: :walk })
   }
+}
+
+// Returns the position of the stop where a traveler who rides this stretch gets off.
+pub fn Line.exit(self, plan: Plan, stretch: Size) -> Size {
+  for i in stretch..@rides.size - 1 {
+    if plan.chances[@staying_on(i)].is_zero() { return i + 1 }
+  }
+
+  @rides.size
 }

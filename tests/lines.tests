@@ -1,5 +1,7 @@
 // Worked examples of lines, which use the package as a caller does.
-import hyperpath { Choice, Fraction, Network, UnknownEdge, UnknownNode, once_every, per_hour }
+import hyperpath {
+  Choice, Fraction, Move, Network, Strategy, UnknownEdge, UnknownNode, once_every, per_hour,
+}
 import ./paper
 
 pub fn red() -> Network {
@@ -8,12 +10,33 @@ pub fn red() -> Network {
   network
 }
 
-test "the four lines of Spiess and Florian have the times in their paper" {
+pub fn ring() -> Network {
+  var network = Network.new()
+  network.add_line("Ring", ["A", "B", "C", "A"], [4m, 4m, 4m], once_every(10m))
+  network
+}
+
+// Describes a node's advice, as in "edge 0 to C: 1/3, Red to C: 2/3".
+fn advice(strategy: Strategy, at: Str) -> Text {
+  strategy.advice(at)
+    .map(move => match move.way {
+      :edge(id) => "edge {id} to {move.to}: {move.chance}"
+      :line(name) => "{name} to {move.to}: {move.chance}"
+    })
+    .join(", ")
+}
+
+test "the four lines of Spiess and Florian have the times and chances in their paper" {
   strategy = paper.with_lines().strategy_to("B")
   expect strategy.expected_minutes("A") == Fraction(111, 4)
   expect strategy.expected_minutes("X") == Fraction(267, 14)
   expect strategy.expected_minutes("Y") == Fraction(23, 2)
   expect strategy.wait_minutes("A") == Fraction(3)
+  expect advice(strategy, "A") == "1 to B: 1/2, 2 to Y: 1/2"
+  expect advice(strategy, "X") == "2 to Y: 5/7, 3 to B: 2/7"
+  expect advice(strategy, "Y") == "3 to B: 1/6, 4 to B: 5/6"
+  expect strategy.advice("B").is_empty()
+  expect strategy.advice("2") fails UnknownNode { name: "2" }
 }
 
 test "a line uses up no edge ids, and shows no nodes but its stops" {
@@ -24,6 +47,11 @@ test "a line uses up no edge ids, and shows no nodes but its stops" {
   strategy = network.strategy_to("D")
   expect strategy.expected_minutes("A") == Fraction(61, 3)
   expect strategy.wait_minutes("A") == Fraction(20, 3)
+  expect strategy.advice("A") == [
+    Move { way: :line("Red"), to: "C", chance: Fraction(2, 3) },
+    Move { way: :edge(0), to: "C", chance: Fraction(1, 3) },
+  ]
+
   expect strategy.choices("A") == [Choice { edge: 0, to: "C", chance: Fraction(1, 3) }]
   expect strategy.chance(0) == Fraction(1, 3) and strategy.chance(1) == Fraction(1)
   expect strategy.chance(2) fails UnknownEdge { id: 2 }
@@ -33,6 +61,50 @@ test "a line uses up no edge ids, and shows no nodes but its stops" {
   expect spread.by_edge == [Fraction(10), Fraction(30)]
   expect spread.by_node.keys() == ["A", "B", "C", "D"]
   expect spread.by_node.values() == [30, 0, 30, 30].map(count => Fraction(count))
+}
+
+test "staying aboard wins a tie with getting off, whichever was added first" {
+  var network = Network.new()
+  is_walk_first = each(false, true)
+  excess = each(-1us, 0us, 1us)
+  if is_walk_first { network.add_walk("B", "C", 5m + excess) }
+  network.add_line("Red", ["A", "B", "C"], [5m, 5m], once_every(10m))
+  if not is_walk_first { network.add_walk("B", "C", 5m + excess) }
+
+  strategy = network.strategy_to("C")
+  expect advice(strategy, "A") == if excess < 0us { "Red to B: 1" } else { "Red to C: 1" }
+  expect advice(strategy, "B") == "edge 0 to C: 1"
+  if excess == 0us {
+    expect strategy.expected_minutes("A") == Fraction(20)
+    expect strategy.expected_minutes("B") == Fraction(5)
+  }
+}
+
+test "a line is accepted up to the point where it ties, and not a microsecond more" {
+  excess = each(-1us, 0us, 1us)
+  var network = red()
+  network.add_line("Slow", ["A", "P", "C"], [1m, 19m + excess], once_every(10m))
+  expect advice(network.strategy_to("C"), "A")
+    == if excess <= 0us { "Red to C: 1/2, Slow to C: 1/2" } else { "Red to C: 1" }
+}
+
+test "everybody gets off at the end of a ring, and waits again" {
+  strategy = ring().strategy_to("B")
+  expect strategy.expected_minutes("C") == Fraction(28)
+  expect advice(strategy, "C") == "Ring to A: 1"
+  expect advice(strategy, "A") == "Ring to B: 1"
+}
+
+test "a traveler may go the wrong way, and ride back through the stop that they left" {
+  // Back is rare, but Out leads to a stop where there's a second way to C as well.
+  var network = Network.new()
+  network.add_line("Out", ["A", "B"], [1m], once_every(1m))
+  network.add_line("Back", ["B", "A", "C"], [1m, 1m], once_every(1h))
+  network.add_line("Direct", ["B", "C"], [2m], once_every(1h))
+  strategy = network.strategy_to("C")
+  expect advice(strategy, "A") == "Out to B: 60/61, Back to C: 1/61"
+  expect advice(strategy, "B") == "Back to C: 1/2, Direct to C: 1/2"
+  expect strategy.spread([("A", 61)]).by_node.get("A") == Fraction(61)
 }
 
 test "a bad line is refused, and leaves nothing behind" {
@@ -92,6 +164,7 @@ test "a strategy doesn't know the lines that were added afterward" {
   strategy = network.strategy_to("C")
   network.add_line("Blue", ["P", "A", "C"], [1m, 1m], once_every(1m))
   expect strategy.expected_minutes("A") == Fraction(20)
+  expect advice(strategy, "A") == "Red to C: 1"
   expect strategy.expected_minutes("P") fails UnknownNode { name: "P" }
   expect network.strategy_to("C").expected_minutes("A") == Fraction(2)
 }
