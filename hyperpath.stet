@@ -11,7 +11,7 @@ import ./core/algebra
 import ./core/balance
 import ./core/check
 import ./core/conservation
-import ./core/flow
+import ./core/flow { Flow }
 import ./core/fraction
 import ./core/graph { Edge, Graph, Mode }
 import ./core/line { Line }
@@ -309,6 +309,14 @@ fn Strategy.move_by(self, id: Size) -> Move {
 // has every node, and counts all who start there, pass through or arrive.
 pub data Spread { by_edge: List<Fraction>, by_node: Map<Text, Fraction> }
 
+// A spread, along with the load of every line, by its name. Riding through a stop doesn't count in
+// `by_node`.
+pub data Loads {
+  by_edge: List<Fraction>,
+  by_node: Map<Text, Fraction>,
+  by_line: Map<Text, LineLoad>,
+}
+
 // Each case holds the name of the origin.
 pub type BadOrigin = negative_travelers(Text) | cut_off(Text)
 
@@ -325,6 +333,18 @@ BadOrigin is Shown {
 // out from it. An origin may be listed more than once. It fails if anybody couldn't arrive, since
 // leaving them out would understate the demand.
 pub fn Strategy.spread(self, travelers: [(Str, Int)]) -> Spread fails UnknownNode | BadOrigin {
+  claim succeeds == every (origin, count) in travelers { @can_send(origin, count) }
+  claim if succeeds {
+    identical(result.by_edge, @loads(travelers).by_edge)
+      and identical(result.by_node, @loads(travelers).by_node)
+  }
+
+  Loads { by_edge, by_node, by_line: _ } = @loads(travelers)
+  Spread { by_edge, by_node }
+}
+
+// Spreads travelers in the same way, and also gives the load of each line.
+pub fn Strategy.loads(self, travelers: [(Str, Int)]) -> Loads fails UnknownNode | BadOrigin {
   spec graph = @network.graph
 
   claim succeeds == every (origin, count) in travelers { @can_send(origin, count) }
@@ -363,8 +383,7 @@ pub fn Strategy.spread(self, travelers: [(Str, Int)]) -> Spread fails UnknownNod
   spec placed = starting
   counted = flow.follow(@network.graph, @plan, starting)
   proof conservation.everybody_arrives(graph, @plan, placed, counted)
-  flow.Flow { nodes, edges } = take counted
-  Spread { by_edge: @network.by_id(edges), by_node: @network.by_name(nodes) }
+  @network.loads_of(counted)
 }
 
 // Returns the number of travelers who set out from each node.
@@ -401,6 +420,13 @@ fn Strategy.place(self, travelers: [(Str, Int)]) -> List<Fraction> fails Unknown
   }
 
   starting
+}
+
+// Turns counts on the graph into what a caller sees.
+fn Network.loads_of(self, take counted: Flow) -> Loads {
+  by_line = @by_line(counted)
+  Flow { nodes, edges } = take counted
+  Loads { by_edge: @by_id(edges), by_node: @by_name(nodes), by_line }
 }
 
 fn Network.by_id(self, take counts: List<Fraction>) -> List<Fraction> {
@@ -474,6 +500,6 @@ spec fn setting_out(travelers: [(Str, Int)], name: Str?) -> Int {
   travelers.sum(((origin, count)) => if name == origin { count } else { 0 })
 }
 
-spec fn Spread.count_at(self, name: Str) -> Ratio {
+spec fn Loads.count_at(self, name: Str) -> Ratio {
   if @by_node.get(name) is some(count) { count.value() } else { whole(0) }
 }

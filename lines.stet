@@ -73,3 +73,22 @@ fn Network.lay(edit self, take line: Line) {
   @line_numbers[line.name] = @lines.size
   @lines.push(line)
 }
+
+// Expected numbers of travelers on one line. `on` and `off` go stop by stop, and `riding` has the
+// load from each stop to the next. A ring's first stop is its last too, so it's there twice.
+pub data LineLoad { on: List<Fraction>, off: List<Fraction>, riding: List<Fraction> }
+
+fn load_of(line: Line, counted: Flow) -> LineLoad {
+  stretches = line.rides.size
+  var on = List.filled_by(stretches, i => counted.edges[line.getting_on(i)])
+  var off = List.filled_by(stretches, i => counted.edges[line.getting_off(i)])
+  on.push(Fraction(0))
+  off.insert(0, Fraction(0))
+  LineLoad { on, off, riding: List.filled_by(stretches, i => counted.nodes[line.aboard(i)]) }
+}
+
+fn Network.by_line(self, counted: Flow) -> Map<Text, LineLoad> {
+  var named = Map<Text, LineLoad>()
+  for line in @lines { named[line.name] = load_of(line, counted) }
+  named
+}

@@ -1,6 +1,6 @@
 // Worked examples of lines, which use the package as a caller does.
 import hyperpath {
-  Choice, Fraction, Move, Network, Strategy, UnknownEdge, UnknownNode, once_every, per_hour,
+  Choice, Fraction, Loads, Move, Network, Strategy, UnknownEdge, UnknownNode, once_every, per_hour,
 }
 import ./paper
 
@@ -26,6 +26,17 @@ fn advice(strategy: Strategy, at: Str) -> Text {
     .join(", ")
 }
 
+// Describes a line's load, as in "on [6, 0], off [0, 6], riding [6]".
+pub fn load(loads: Loads, name: Str) -> Text {
+  line = loads.by_line.get(name) else panic("every line is listed")
+  "on {line.on}, off {line.off}, riding {line.riding}"
+}
+
+// Describes the nodes' counts, as in "A 6, B 0".
+pub fn counts(loads: Loads) -> Text {
+  loads.by_node.keys().sorted().map(name => "{name} {loads.by_node[name]}").join(", ")
+}
+
 test "the four lines of Spiess and Florian have the times and chances in their paper" {
   strategy = paper.with_lines().strategy_to("B")
   expect strategy.expected_minutes("A") == Fraction(111, 4)
@@ -37,6 +48,17 @@ test "the four lines of Spiess and Florian have the times and chances in their p
   expect advice(strategy, "Y") == "3 to B: 1/6, 4 to B: 5/6"
   expect strategy.advice("B").is_empty()
   expect strategy.advice("2") fails UnknownNode { name: "2" }
+}
+
+test "the four lines carry the loads in the paper, and riding through X doesn't count there" {
+  loads = paper.with_lines().strategy_to("B").loads([("A", 120)])
+  expect loads.by_line.keys() == ["1", "2", "3", "4"]
+  expect load(loads, "1") == "on [60, 0], off [0, 60], riding [60]"
+  expect load(loads, "2") == "on [60, 0, 0], off [0, 0, 60], riding [60, 60]"
+  expect load(loads, "3") == "on [0, 10, 0], off [0, 0, 10], riding [0, 10]"
+  expect load(loads, "4") == "on [50, 0], off [0, 50], riding [50]"
+  expect counts(loads) == "A 120, B 120, X 0, Y 60"
+  expect loads.by_edge.is_empty()
 }
 
 test "a line uses up no edge ids, and shows no nodes but its stops" {
@@ -156,7 +178,10 @@ test "a refused line says what's wrong" {
 test "a line with no departures has stops, but is never boarded" {
   var network = Network.new()
   network.add_line("Closed", ["A", "B"], [1m], per_hour(0))
-  expect network.strategy_to("B").expected_minutes("A") is none
+  strategy = network.strategy_to("B")
+  expect strategy.expected_minutes("A") is none
+  expect strategy.loads([("A", 1)]) fails :cut_off("A")
+  expect load(strategy.loads([("B", 1)]), "Closed") == "on [0, 0], off [0, 0], riding [0]"
 }
 
 test "a strategy doesn't know the lines that were added afterward" {
@@ -165,6 +190,7 @@ test "a strategy doesn't know the lines that were added afterward" {
   network.add_line("Blue", ["P", "A", "C"], [1m, 1m], once_every(1m))
   expect strategy.expected_minutes("A") == Fraction(20)
   expect advice(strategy, "A") == "Red to C: 1"
+  expect strategy.loads([]).by_line.keys() == ["Red"]
   expect strategy.expected_minutes("P") fails UnknownNode { name: "P" }
   expect network.strategy_to("C").expected_minutes("A") == Fraction(2)
 }

@@ -1,4 +1,4 @@
-import hyperpath { BadOrigin, Fraction, UnknownNode }
+import hyperpath { BadOrigin, Fraction, Spread, UnknownNode }
 import random
 import ./model { exact, exact_of, in_minutes }
 import ./paper
@@ -14,6 +14,13 @@ test "travelers spread out as they do in the paper" {
 
 test "one traveler's spread is the chance that the journey uses each edge" {
   expect paper.network().strategy_to("B").spread([("A", 1)]).by_edge[9] == Fraction(5, 12)
+}
+
+test "a program can still take a spread apart, and build one" {
+  strategy = paper.with_lines().strategy_to("B")
+  Spread { by_edge, by_node } = strategy.spread([("A", 12)])
+  loads = strategy.loads([("A", 12)])
+  expect Spread { by_edge, by_node } == Spread { by_edge: loads.by_edge, by_node: loads.by_node }
 }
 
 test "an origin that's listed twice counts twice, even past the largest Int" {
