@@ -2,7 +2,7 @@
 // and Florian, and just tries every set of services at every node.
 import big { Nat }
 import hyperpath { Fraction, Frequency }
-import ./samples { Link, Sample }
+import ./samples { Link, Route, Sample }
 
 pub data Exact { top: Nat, bottom: Nat }
 
@@ -50,8 +50,9 @@ pub fn Exact.time_after(self, other: Exact) -> Duration? {
   Duration.checked_from_micros(try Int.of(try micros.to_u64()))
 }
 
-// A service, with its departures a minute and its time all the way to the destination.
-pub data Ride { edge: Size, rate: Exact, minutes: Exact }
+// A service or a line, with its number, its departures a minute and its time all the way to the
+// destination.
+pub data Ride { number: Size, rate: Exact, minutes: Exact }
 
 // The time to the destination for a traveler who takes this link now.
 pub fn time_by(link: Link, times: [Exact?]) -> Exact? {
@@ -64,8 +65,38 @@ pub fn rides_from(links: [Link], times: [Exact?], node: Int) -> List<Ride> {
   for edge, link in links {
     if link.from == node and link.frequency is some(frequency) and frequency.departures > 0 {
       minutes = time_by(link, times) else continue
-      rides.push(Ride { edge, rate: per_minute(frequency), minutes })
+      rides.push(Ride { number: edge, rate: per_minute(frequency), minutes })
     }
+  }
+
+  rides
+}
+
+// The time to the destination for a traveler who gets on at one position and off at a later one.
+pub fn time_aboard(route: Route, on: Int, off: Int, times: [Exact?]) -> Exact? {
+  var time = try times[route.stops[off]]
+  for ride in route.rides[on..off] { time = time.plus(in_minutes(ride)) }
+  time
+}
+
+// The same for a traveler who gets off at the best stop.
+pub fn best_aboard(route: Route, on: Int, times: [Exact?]) -> Exact? {
+  least(List.filled_by(route.rides.size - on, i => time_aboard(route, on, on + 1 + i, times)))
+}
+
+// Where a line can be boarded at a node, which is never at its last stop.
+pub fn boarding_at(route: Route, node: Int) -> Size? {
+  route.stops[..route.rides.size].find_where(stop => stop == node)
+}
+
+// The lines from a node that do run, and that go on to a node with a time.
+pub fn lines_from(routes: [Route], times: [Exact?], node: Int) -> List<Ride> {
+  var rides = List<Ride>()
+  for number, route in routes {
+    on = boarding_at(route, node) else continue
+    minutes = best_aboard(route, on, times) else continue
+    if route.frequency.departures == 0 { continue }
+    rides.push(Ride { number, rate: per_minute(route.frequency), minutes })
   }
 
   rides
@@ -87,32 +118,36 @@ pub fn first_to_come(rides: [Ride]) -> Exact? {
   time
 }
 
-// Each round allows journeys of one more edge.
+// Each round allows journeys of one more edge or line.
 pub fn best_times(sample: Sample, destination: Int) -> List<Exact?> {
   var times = List<Exact?>.filled(sample.node_count, none)
   times[destination] = exact(0)
   loop {
-    next = List.filled_by(sample.node_count, node => best_from(sample.links, times, node))
+    next = List.filled_by(sample.node_count, node => best_from(sample, times, node))
     if next == times { return times }
     times = next
   }
 }
 
-fn best_from(links: [Link], times: [Exact?], node: Int) -> Exact? {
-  var options = List<Exact?>()
-  for link in links {
+fn best_from(sample: Sample, times: [Exact?], node: Int) -> Exact? {
+  var options: List<Exact?> = [times[node]]
+  for link in sample.links {
     if link.from == node and link.frequency is none { options.push(time_by(link, times)) }
   }
 
   // Copies of one service count as a single, more frequent one, which keeps the sets few.
   var sets: List<List<Ride>> = [[]]
-  for _, copies in rides_from(links, times, node).group_by(ride => "{ride.minutes}") {
+  rides = rides_from(sample.links, times, node) + lines_from(sample.routes, times, node)
+  for _, copies in rides.group_by(ride => "{ride.minutes}") {
     sets.append(sets.map(set => set + copies))
   }
 
   for set in sets { options.push(first_to_come(set)) }
+  least(options)
+}
 
-  var best = times[node]
+fn least(options: [Exact?]) -> Exact? {
+  var best: Exact? = none
   for option in options {
     if is_no_worse(option, best) { best = option }
   }

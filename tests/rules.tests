@@ -81,12 +81,12 @@ fn expect_no_worse(sample: Sample, extra: Link, destination: Size) {
   for node in 0..sample.node_count { expect is_no_worse(after[node], before[node]) }
 }
 
-fn times_of(sample: Sample, strategy: Strategy) -> List<Exact?> {
+pub fn times_of(sample: Sample, strategy: Strategy) -> List<Exact?> {
   List.filled_by(sample.node_count, node => strategy.expected_minutes("{node}").map(exact_of))
 }
 
 fn expect_rules(sample: Sample, destination: Size) {
-  Sample { node_count, links } = sample
+  Sample { node_count, links, .. } = sample
   strategy = sample.network().strategy_to("{destination}")
   times = times_of(sample, strategy)
   expect times == model.best_times(sample, destination)
@@ -124,22 +124,22 @@ fn expect_rules(sample: Sample, destination: Size) {
 
 fn expect_sound_waiting(links: [Link], strategy: Strategy, times: [Exact?], node: Int) {
   rides = rides_from(links, times, node)
-  accepted = rides.filter(ride => not strategy.chance(ride.edge).is_zero())
+  accepted = rides.filter(ride => not strategy.chance(ride.number).is_zero())
   rate = model.total_rate(accepted)
   expect first_to_come(accepted) == times[node]
   expect strategy.wait_minutes("{node}").map(exact_of) == exact(1).over(rate)
 
   for ride in rides {
-    others = accepted.filter(other => other.edge != ride.edge)
+    others = accepted.filter(other => other.number != ride.number)
     beats_or_ties = is_no_worse(ride.minutes, first_to_come(others))
     if accepted.has(ride) {
       expect beats_or_ties
-      expect exact_of(strategy.chance(ride.edge)) == ride.rate.over(rate)
+      expect exact_of(strategy.chance(ride.number)) == ride.rate.over(rate)
     } else if beats_or_ties {
       // Only a tie over an edge that takes no time may be passed over, and not if it boards a line
       // that's worth riding.
-      expect ride.minutes == times[node] and links[ride.edge].time == 0s
-      expect first_tying_walk(links, times, links[ride.edge].to) is none
+      expect ride.minutes == times[node] and links[ride.number].time == 0s
+      expect first_tying_walk(links, times, links[ride.number].to) is none
     }
   }
 }

@@ -5,12 +5,22 @@ import random { Rng }
 // A walk has no frequency.
 pub data Link { from: Size, to: Size, time: Duration, frequency: Frequency? }
 
-pub data Sample { node_count: Size, links: List<Link> }
+// A line. It's added just before the link at position `before`, or after them all.
+pub data Route { stops: List<Size>, rides: List<Duration>, frequency: Frequency, before: Size }
 
-// Each link's edge has its position as its id, and each node is named by its number.
+pub data Sample { node_count: Size, links: List<Link>, routes: List<Route> = [] }
+
+// Each link's edge has its position as its id, and each node and line is named by its number.
 pub fn Sample.network(self) -> Network {
   var network = Network.new()
-  for link in @links {
+  for position in 0..=@links.size {
+    for number, route in @routes {
+      if min(route.before, @links.size) != position { continue }
+      stops = route.stops.map(stop => "{stop}")
+      network.add_line("{number}", stops, route.rides, route.frequency)
+    }
+
+    link = @links.get(position) else break
     (from, to) = ("{link.from}", "{link.to}")
     if link.frequency is some(frequency) {
       network.add_service(from, to, link.time, frequency)
@@ -81,6 +91,30 @@ pub fn varied(numbers: Numbers, seed: Int, most_nodes: Size = 24) -> Sample {
 
   rng.shuffle(edit links)
   Sample { node_count, links }
+}
+
+// A network with many lines and few other edges.
+pub fn town(numbers: Numbers, seed: Int) -> Sample {
+  var rng = random.new(seed)
+  node_count = rng.between(2, 9)
+  links = List.filled_by(rng.below(node_count + 1), _ => {
+    (from, to) = (rng.below(node_count), rng.below(node_count))
+    numbers.link(from, to, edit rng)
+  })
+
+  routes = List.filled_by(rng.between(1, 6), _ => numbers.route(node_count, edit rng))
+  Sample { node_count, links, routes }
+}
+
+// A third of these are rings.
+pub fn Numbers.route(self, node_count: Size, edit rng: Rng) -> Route {
+  var stops: List<Size> = List.filled_by(node_count, node => node)
+  rng.shuffle(edit stops)
+  stops.truncate(rng.between(2, node_count))
+  if rng.below(3) == 0 { stops.push(stops[0]) }
+  rides = List.filled_by(stops.size - 1, _ => if rng.below(6) == 0 { 0s } else { @time(edit rng) })
+  frequency = if rng.below(12) == 0 { per_hour(0) } else { @frequency(edit rng) }
+  Route { stops, rides, frequency, before: rng.below(node_count + 1) }
 }
 
 pub fn Numbers.link(self, from: Size, to: Size, edit rng: Rng) -> Link {

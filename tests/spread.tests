@@ -57,7 +57,7 @@ test "everybody arrives in a varied network too" (numbers: Numbers, seed: u32) {
 
 // Sends each node's count of travelers from there, unless it's cut off.
 fn expect_arrival(sample: Sample, counts: [Int], destination: Size) {
-  Sample { node_count, links } = sample
+  Sample { node_count, links, .. } = sample
   strategy = sample.network().strategy_to("{destination}")
   names = List.filled_by(node_count, node => "{node}")
   var travelers = List<(Str, Int)>(), promised = exact(0)
