@@ -5,9 +5,10 @@ pub module
 // This covers the modules in core/ too, so no index or division there can surprise a caller.
 must only panic explicitly
 
-part lines
+part lines, trips
 
 import ./core/algebra
+import ./core/assignment { Trip }
 import ./core/balance
 import ./core/check
 import ./core/conservation

@@ -33,7 +33,7 @@ pub fn Line.getting_off(self, stretch: Size) -> Int { @first_edge + 2 * @rides.s
 // Adds the line's own nodes and edges to a graph that has its stops.
 pub fn Line.add_to(self, edit graph: Graph) {
   require @first_node == graph.node_count, @first_edge == graph.edges.size
-  require every stop in @stops { stop < graph.node_count }
+  proved require every stop in @stops { stop < graph.node_count }
 
   for _ in @rides { _ = graph.add_node() }
   for i, minutes in @rides {
