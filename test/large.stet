@@ -4,12 +4,14 @@ import hyperpath { Fraction, Frequency, Network, once_every, per_hour }
 import random
 
 data TravelersLost { arrived: Text }
+data WrongTotal { minutes: Text }
 
 fn main() {
   run("city", city(100), "50,50", grid_names(100))
   run("grid", grid(60), "0,0", grid_names(60))
   run("chain", chain(2_000), "0", ["2000"])
   run("hub", hub(2_000), "end", ["hub"])
+  run_table(20)
 }
 
 fn run(title: Str, network: Network, destination: Str, origins: [Text]) {
@@ -23,6 +25,63 @@ fn run(title: Str, network: Network, destination: Str, origins: [Text]) {
   if arrived != Fraction(3 * origins.size) { fail TravelersLost { arrived: arrived.to_fixed(9) } }
   Console.print("{title}: {spread.by_node.size} nodes, {spread.by_edge.size} edges")
   Console.print("  strategy in {solved - start}, spread in {finished - solved}")
+}
+
+// Loads a row for every pair of stops, and then does the same work a destination at a time.
+fn run_table(size: Size) {
+  network = town(size)
+  names = grid_names(size)
+  var rows = List<(Str, Str, Int)>()
+  for from in names {
+    for to in names { rows.push((from, to, 3)) }
+  }
+
+  start = Clock.monotonic()
+  answer = network.assign(rows)
+  assigned = Clock.monotonic()
+  var promised = Fraction(0)
+  for to in names {
+    strategy = network.strategy_to(to)
+    _ = strategy.spread(names.map(from => (from[..], 3)))
+    var minutes = Fraction(0)
+    for from in names {
+      minutes = minutes.add(strategy.expected_minutes(from) else panic("the town is connected"))
+    }
+
+    promised = promised.add(minutes.mul(Fraction(3)))
+  }
+
+  spent = answer.waiting_minutes.add(answer.riding_minutes).add(answer.walking_minutes)
+  if spent != promised { fail WrongTotal { minutes: spent.to_fixed(9) } }
+  Console.print("town: {names.size} stops, {answer.loads.by_line.size} lines, {rows.size} rows")
+  Console.print("  table in {assigned - start}, one by one in {Clock.monotonic() - assigned}")
+}
+
+// Every street has a line in each direction, and half of those that run across have an express
+// too. Travelers can also walk across.
+fn town(size: Size) -> Network {
+  var network = Network.new(), rng = random.new(4)
+  for street in 0..size {
+    across = List.filled_by(size, i => "{street},{i}")
+    down = List.filled_by(size, i => "{i},{street}")
+    var routes: List<List<Text>> = [across, across.reversed(), down, down.reversed()]
+    if street % 2 == 0 {
+      express = List.filled_by(size / 2, i => across[2 * i])
+      routes.extend([express, express.reversed()])
+    }
+
+    for number, stops in routes {
+      rides = List.filled_by(stops.size - 1, _ => rng.between(45, 180) * 1s)
+      network.add_line("{street}/{number}", stops, rides, once_every(rng.between(3, 30) * 1m))
+    }
+
+    for i in 1..size {
+      network.add_walk(across[i - 1], across[i], 8m)
+      network.add_walk(across[i], across[i - 1], 8m)
+    }
+  }
+
+  network
 }
 
 fn grid_names(size: Size) -> List<Text> {
