@@ -56,9 +56,12 @@ pub fn Fraction.compare(self, other: Fraction) -> Int {
 
 // Finding the common divisor of two long numbers is by far the slowest step here. So `add` and
 // `mul` cancel before they multiply (Knuth, 4.5.1), which avoids that whenever either fraction is
-// short.
+// short. Zeros and ones are common enough to be worth testing for first.
 pub fn Fraction.add(self, other: Fraction) -> Fraction {
   claim result.value() == @value().plus(other.value()) by { is_sum(result, self, other) }
+
+  if @is_zero() { return other }
+  if other.is_zero() { return self }
 
   // Whatever the sum has in common with its denominator is a factor of both denominators.
   parts = cancel(@denominator, other.denominator)
@@ -68,6 +71,9 @@ pub fn Fraction.add(self, other: Fraction) -> Fraction {
 
 pub fn Fraction.mul(self, other: Fraction) -> Fraction {
   claim result.value() == @value().times(other.value()) by { is_product(result, self, other) }
+
+  if @numerator == @denominator { return other }
+  if other.numerator == other.denominator { return self }
 
   first = cancel(@numerator, other.denominator)
   second = cancel(other.numerator, @denominator)
@@ -105,6 +111,10 @@ fn cancel(left: Nat, right: Nat) -> Canceled {
   claim result.common.value() > 0
   claim left.value() == result.left.value() * result.common.value()
   claim right.value() == result.right.value() * result.common.value()
+
+  if left.to_u64() == 1 or right.to_u64() == 1 {
+    return Canceled { common: Nat.from_u64(1), left, right }
+  }
 
   common = left.gcd(right)
   Canceled { left: divide(left, common), right: divide(right, common), common }
