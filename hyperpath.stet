@@ -15,7 +15,7 @@ import ./core/conservation
 import ./core/flow { Flow }
 import ./core/fraction
 import ./core/graph { Edge, Graph, Mode }
-import ./core/line { Line }
+import ./core/line { Line, has_no_repeats }
 import ./core/meaning
 import ./core/plan { Plan }
 import ./core/ratio { whole }
@@ -100,6 +100,20 @@ pub type Network {
   claim every node, entry in @names {
     if entry is some(name) { @nodes.get(name) == node }
   }
+  claim @roles.size == @graph.edges.size
+  claim every id in 0..@roles.size {
+    match @roles[id] {
+      :edge(edge) => @positions.get(edge) == id
+        and is_named(@names, @graph.edges[id].from)
+        and is_named(@names, @graph.edges[id].to)
+      :line(number) => number < @lines.size and @lines[number].has_edge(id)
+    }
+  }
+  claim every edge, id in @positions { id < @roles.size and @roles[id] == :edge(edge) }
+  claim @positions.is_sorted()
+  claim every line in @lines { line.is_in(@graph) and names_just_the_stops(@names, line) }
+  claim every name, number in @line_numbers { number < @lines.size and @lines[number].name == name }
+  claim every number, line in @lines { @line_numbers.get(line.name) == number }
 
 pub fn Network.new() -> Network {
   claim result.nodes.is_empty() and result.graph.edges.is_empty() and result.lines.is_empty()
@@ -158,6 +172,14 @@ pub fn Network.add_walk(edit self, from: Str, to: Str, travel_time: Duration) ->
 
 fn Network.add_edge(edit self, from: Str, to: Str, travel_time: Duration, take mode: Mode) -> EdgeId
     fails BadEdge {
+  claim fails == (travel_time < 0s)
+  claim if fails {
+    identical(self, old self)
+  } else {
+    @gained(old self, result, from, to, travel_time)
+      and @graph.edges[@positions[result]].mode == old mode
+  }
+
   if travel_time < 0s { fail :negative_travel_time }
   start = @find_or_add_node(from)
   end = @find_or_add_node(to)
@@ -174,6 +196,11 @@ fn Network.add_edge(edit self, from: Str, to: Str, travel_time: Duration, take m
 }
 
 fn Network.find_or_add_node(edit self, name: Str) -> Size {
+  claim @nodes.get(name) == result and @has_just_more_nodes(old self)
+  claim every other: Text {
+    @nodes.has(other) == ((old self).nodes.has(other) or other == name)
+  }
+
   if @nodes.get(name) is some(node) { return node }
   node = @graph.add_node()
   @nodes[name] = node
@@ -192,6 +219,8 @@ fn Network.node(self, name: Str) -> Size fails UnknownNode {
 }
 
 fn Network.name_of(self, node: Size) -> Text {
+  proved require is_named(@names, node)
+
   @names[node] else panic("a caller only hears of nodes that have names")
 }
 
@@ -203,6 +232,7 @@ pub type Strategy {
   accepted: List<List<EdgeId>>,
 }
   claim meaning.is_best(@network.graph, @plan)
+  claim is_named(@network.names, @plan.destination)
   claim @accepted.size == @network.graph.node_count
   claim every node, ids in @accepted {
     ids == meaning.accepted_at(@network.graph.edges, @plan, node, @network.graph.edges.size)
@@ -431,6 +461,8 @@ fn Network.loads_of(self, take counted: Flow) -> Loads {
 }
 
 fn Network.by_id(self, take counts: List<Fraction>) -> List<Fraction> {
+  require counts.size == @roles.size
+
   var listed = List<Fraction>()
   for id, count in take counts {
     if @roles[id] is :edge(_) { listed.push(count) }
@@ -466,6 +498,18 @@ fn Network.by_name(self, take counts: List<Fraction>) -> Map<Text, Fraction> {
 internal spec fn Network.includes(self, other: Network) -> Bool {
   other.graph.edges.is_prefix_of(@graph.edges)
     and every name, node in other.nodes { @nodes.get(name) == node }
+}
+
+spec fn Network.has_just_more_nodes(self, earlier: Network) -> Bool {
+  @includes(earlier)
+    and @graph.edges == earlier.graph.edges
+    and @positions == earlier.positions
+    and @lines == earlier.lines
+    and identical(@line_numbers, earlier.line_numbers)
+}
+
+internal spec fn is_named(names: [Text?], node: Int) -> Bool {
+  0 <= node < names.size and names[node] is not none
 }
 
 // Whether this network is the earlier one with just this edge added.

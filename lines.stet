@@ -31,6 +31,24 @@ BadLine is Shown {
 // everybody gets off at the last stop even then. If it's refused, the network is unchanged.
 pub fn Network.add_line(edit self, name: Str, stops: [Str], rides: [Duration], frequency: Frequency)
     fails BadLine {
+  claim succeeds == (not (old self).line_numbers.has(name) and is_valid(stops, rides, frequency))
+  claim if fails { identical(self, old self) }
+
+  // It adds no edge id, and no node but its stops.
+  claim @includes(old self) and @positions == old @positions
+  claim if succeeds {
+    every other: Text {
+      @nodes.has(other) == ((old self).nodes.has(other) or stops.has(other))
+    }
+  }
+
+  claim if succeeds {
+    @lines.last() is some(line)
+      and @lines == old @lines + [line]
+      and line.name == name
+      and @is_as_given(line, stops, rides, frequency)
+  }
+
   if @line_numbers.has(name) { fail :name_taken }
   if stops.size < 2 { fail :too_few_stops }
   if rides.size < stops.size - 1 { fail :missing_ride_time }
@@ -44,7 +62,15 @@ pub fn Network.add_line(edit self, name: Str, stops: [Str], rides: [Duration], f
   }
 
   var nodes = List<Size>()
-  for stop in stops { nodes.push(@find_or_add_node(stop)) }
+  for at, stop in stops {
+    invariant @has_just_more_nodes(old self) and nodes.size == at
+    invariant every i, node in nodes { @nodes.get(stops[i]) == node }
+    invariant every other: Text {
+      @nodes.has(other) == ((old self).nodes.has(other) or stops[..at].has(other))
+    }
+
+    nodes.push(@find_or_add_node(stop))
+  }
 
   @lay(Line {
     name,
@@ -57,8 +83,17 @@ pub fn Network.add_line(edit self, name: Str, stops: [Str], rides: [Duration], f
 }
 
 fn find_repeat(stops: [Str]) -> Text? {
+  claim (result is none) == every j in 0..stops.size {
+    every i in 0..j { stops[i] != stops[j] }
+  }
+
   var seen = Set<Text>()
-  for stop in stops {
+  for at, stop in stops {
+    invariant every name: Text { seen.has(name) == stops[..at].has(name) }
+    invariant every j in 0..at {
+      every i in 0..j { stops[i] != stops[j] }
+    }
+
     if seen.has(stop) { return stop }
     seen.add(stop)
   }
@@ -67,6 +102,12 @@ fn find_repeat(stops: [Str]) -> Text? {
 }
 
 fn Network.lay(edit self, take line: Line) {
+  proved require line.first_node == @graph.node_count and line.first_edge == @graph.edges.size
+  proved require not @line_numbers.has(line.name) and has_no_repeats(line.stops)
+  proved require every stop in line.stops { is_named(@names, stop) }
+  claim @includes(old self) and identical(@nodes, old @nodes) and @positions == old @positions
+  claim @lines == old @lines + [old line]
+
   line.add_to(edit @graph)
   @names.grow_to(@graph.node_count, none)
   @roles.grow_to(@graph.edges.size, :line(@lines.size))
@@ -91,4 +132,38 @@ fn Network.by_line(self, counted: Flow) -> Map<Text, LineLoad> {
   var named = Map<Text, LineLoad>()
   for line in @lines { named[line.name] = load_of(line, counted) }
   named
+}
+
+// The claims on lines are written in terms of these definitions, which are never compiled.
+
+spec fn is_valid(stops: [Str], rides: [Duration], frequency: Frequency) -> Bool {
+  stops.size >= 2
+    and has_no_repeats(stops)
+    and rides.size == stops.size - 1
+    and (every ride in rides { ride >= 0s })
+    and frequency.departures >= 0
+    and frequency.period > 0s
+}
+
+spec fn Network.is_as_given(
+  self,
+  line: Line,
+  stops: [Str],
+  rides: [Duration],
+  frequency: Frequency,
+) -> Bool {
+  line.stops.size == stops.size
+    and line.rides.size == rides.size
+    and (every i, stop in stops { @nodes.get(stop) == line.stops[i] })
+    and (every i, ride in rides {
+      line.rides[i].value() == ratio.quotient(ride.micros(), 1m.micros())
+    })
+    and line.frequency.value()
+      .is_quotient(frequency.departures * 1m.micros(), frequency.period.micros())
+}
+
+spec fn names_just_the_stops(names: [Text?], line: Line) -> Bool {
+  has_no_repeats(line.stops)
+    and (every stop in line.stops { is_named(names, stop) })
+    and every node, name in names { name is none or not line.has_node(node) }
 }

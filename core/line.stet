@@ -7,6 +7,7 @@
 import ./fraction { Fraction }
 import ./graph { Edge, Graph }
 import ./plan { Plan }
+import ./ratio { whole }
 
 // A line's nodes are numbered in a row, and so are its edges.
 pub data Line {
@@ -34,9 +35,19 @@ pub fn Line.getting_off(self, stretch: Size) -> Int { @first_edge + 2 * @rides.s
 pub fn Line.add_to(self, edit graph: Graph) {
   require @first_node == graph.node_count, @first_edge == graph.edges.size
   proved require every stop in @stops { stop < graph.node_count }
+  claim @is_in(graph) and (old graph).edges.is_prefix_of(graph.edges)
+  claim graph.node_count == @first_node + @rides.size
+  claim graph.edges.size == @first_edge + 3 * @rides.size - 1
 
-  for _ in @rides { _ = graph.add_node() }
+  for i in 0..@rides.size {
+    invariant graph.node_count == @first_node + i and graph.edges == (old graph).edges
+
+    _ = graph.add_node()
+  }
+
   for i, minutes in @rides {
+    invariant @is_partly_in(graph, old graph) and graph.edges.size == @getting_on(i)
+
     _ = graph.add_edge(Edge {
       from: @stops[i],
       to: @aboard(i),
@@ -46,19 +57,83 @@ pub fn Line.add_to(self, edit graph: Graph) {
   }
 
   for i, minutes in @rides[1..] {
+    invariant @is_partly_in(graph, old graph) and graph.edges.size == @staying_on(i)
+
     _ = graph.add_edge(Edge { from: @aboard(i), to: @aboard(i + 1), minutes, mode: :walk })
   }
 
   for i, stop in @stops[1..] {
+    invariant @is_partly_in(graph, old graph) and graph.edges.size == @getting_off(i)
+
     _ = graph.add_edge(Edge { from: @aboard(i), to: stop, minutes: Fraction(0), mode: :walk })
   }
 }
 
 // Returns the position of the stop where a traveler who rides this stretch gets off.
 pub fn Line.exit(self, plan: Plan, stretch: Size) -> Size {
+  require stretch < @rides.size, @first_edge + 3 * @rides.size - 1 <= plan.chances.size
+  claim stretch < result <= @rides.size
+
   for i in stretch..@rides.size - 1 {
     if plan.chances[@staying_on(i)].is_zero() { return i + 1 }
   }
 
   @rides.size
+}
+
+// The rest of this file is for claims.
+
+pub spec fn Line.has_node(self, node: Int) -> Bool {
+  @first_node <= node < @first_node + @rides.size
+}
+
+pub spec fn Line.has_edge(self, id: Int) -> Bool {
+  @first_edge <= id < @first_edge + 3 * @rides.size - 1
+}
+
+// The graph has this line's nodes and edges, and no other edge touches those nodes.
+pub spec fn Line.is_in(self, graph: Graph) -> Bool {
+  @first_node + @rides.size <= graph.node_count
+    and @first_edge + 3 * @rides.size - 1 <= graph.edges.size
+    and (every stop in @stops { stop < @first_node })
+    and every id, edge in graph.edges { @allows(id, edge) }
+}
+
+spec fn Line.is_partly_in(self, graph: Graph, earlier: Graph) -> Bool {
+  graph.node_count == @first_node + @rides.size
+    and earlier.edges.is_prefix_of(graph.edges)
+    and every id, edge in graph.edges { @allows(id, edge) }
+}
+
+pub spec fn Line.allows(self, id: Int, edge: Edge) -> Bool {
+  if not @has_edge(id) { return not @has_node(edge.from) and not @has_node(edge.to) }
+  on = id - @first_edge
+  stay = on - @rides.size
+  off = stay - (@rides.size - 1)
+  if stay < 0 {
+    edge.from == @stops[on]
+      and edge.to == @first_node + on
+      and edge.minutes.value() == @rides[on].value()
+      and edge.mode is :service(frequency)
+      and frequency.value() == @frequency.value()
+  } else if off < 0 {
+    edge.from == @first_node + stay
+      and edge.to == edge.from + 1
+      and edge.minutes.value() == @rides[stay + 1].value()
+      and edge.mode is :walk
+  } else {
+    edge.from == @first_node + off
+      and edge.to == @stops[off + 1]
+      and edge.minutes.value() == whole(0)
+      and edge.mode is :walk
+  }
+}
+
+// No stop repeats, except that a line of three or more may end where it began.
+pub spec fn has_no_repeats<T: Exact>(stops: [T]) -> Bool {
+  every j in 0..stops.size {
+    every i in 0..j {
+      stops[i] != stops[j] or (i == 0 and j == stops.size - 1 and j >= 2)
+    }
+  }
 }
