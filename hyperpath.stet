@@ -5,11 +5,11 @@ pub module
 // This covers the modules in core/ too, so no index or division there can surprise a caller.
 must only panic explicitly
 
-part lines, trips
+part lines, trips, proofs/loads
 
 import ./core/algebra
 import ./core/assignment { Trip }
-import ./core/balance
+import ./core/balance { value_at }
 import ./core/check
 import ./core/conservation
 import ./core/flow { Flow }
@@ -304,10 +304,18 @@ pub fn Strategy.choices(self, at: Str) -> List<Choice> fails UnknownNode {
     }
   }
 
-  @accepted[@network.node(at)].filter_map(id => {
-    :edge(edge) = @network.roles[id] else return none
-    Choice { edge, to: @network.name_of(@network.graph.edges[id].to), chance: @plan.chances[id] }
-  })
+  ids = @accepted[@network.node(at)]
+  var choices = List<Choice>()
+  for i, id in ids {
+    invariant choices.map(choice => @network.positions[choice.edge])
+      == ids[..i].filter(other => @network.roles[other] is :edge(_))
+
+    :edge(edge) = @network.roles[id] else continue
+    to = @network.name_of(@network.graph.edges[id].to)
+    choices.push(Choice { edge, to, chance: @plan.chances[id] })
+  }
+
+  choices
 }
 
 // An edge by its id, or a line by its name.
@@ -380,10 +388,9 @@ pub fn Strategy.loads(self, travelers: [(Str, Int)]) -> Loads fails UnknownNode 
 
   claim succeeds == every (origin, count) in travelers { @can_send(origin, count) }
 
-  // There's a count for each edge and each node, and for nothing else.
+  claim if succeeds { @network.is_listed_in(result) }
   claim if succeeds {
-    result.by_edge.size == @network.positions.size
-      and every name: Text { result.by_node.has(name) == @network.nodes.has(name) }
+    every _, load in result.by_line { load.is_balanced() }
   }
 
   // Every traveler who sets out arrives.
@@ -393,20 +400,21 @@ pub fn Strategy.loads(self, travelers: [(Str, Int)]) -> Loads fails UnknownNode 
   }
 
   // Nobody is made up or lost at any node on the way.
-  claim if succeeds and @network.lines.is_empty() {
+  claim if succeeds {
     every name, node in @network.nodes {
       result.count_at(name)
-          == whole(setting_out(travelers, name)).plus(balance.entering(graph, result.by_edge, node))
-        and balance.leaving(graph, result.by_edge, node)
+          == whole(setting_out(travelers, name)).plus(@network.entering(result, node))
+        and @network.leaving(result, node)
           == if node == @plan.destination { whole(0) } else { result.count_at(name) }
     }
   }
 
   // Travelers leave a node by the strategy's chances.
   claim if succeeds {
-    every edge, id in @network.positions {
-      result.by_edge[edge].value() == result.count_at(@network.name_of(graph.edges[id].from))
-        .times(meaning.chance_of(@plan, id))
+    every id, edge in graph.edges {
+      if @network.names[edge.from] is some(name) {
+        @network.taking(result, id) == result.count_at(name).times(meaning.chance_of(@plan, id))
+      }
     }
   }
 
@@ -414,7 +422,18 @@ pub fn Strategy.loads(self, travelers: [(Str, Int)]) -> Loads fails UnknownNode 
   spec placed = starting
   counted = flow.follow(@network.graph, @plan, starting)
   proof conservation.everybody_arrives(graph, @plan, placed, counted)
-  @network.loads_of(counted)
+  prove every node, name in @network.names {
+    name is not none or balance.is_passed_through(graph, counted, node)
+  } by {
+    algebra.commute(whole(0), balance.entering(graph, counted.edges, node))
+    algebra.zero_and_one(balance.entering(graph, counted.edges, node))
+    prove if name is none { setting_out(travelers, name) == 0 }
+  }
+
+  spec final = counted
+  loads = @network.loads_of(counted)
+  proof balances_carry_over(@network, final, loads)
+  loads
 }
 
 // Returns the number of travelers who set out from each node.
@@ -455,6 +474,9 @@ fn Strategy.place(self, travelers: [(Str, Int)]) -> List<Fraction> fails Unknown
 
 // Turns counts on the graph into what a caller sees.
 fn Network.loads_of(self, take counted: Flow) -> Loads {
+  require counted.nodes.size == @names.size, counted.edges.size == @roles.size
+  claim @is_listed_in(result) and @shows(result, old counted)
+
   by_line = @by_line(counted)
   Flow { nodes, edges } = take counted
   Loads { by_edge: @by_id(edges), by_node: @by_name(nodes), by_line }
@@ -462,9 +484,15 @@ fn Network.loads_of(self, take counted: Flow) -> Loads {
 
 fn Network.by_id(self, take counts: List<Fraction>) -> List<Fraction> {
   require counts.size == @roles.size
+  claim result.size == @positions.size
+  claim every edge, id in @positions { result[edge] == (old counts)[id] }
 
   var listed = List<Fraction>()
   for id, count in take counts {
+    invariant listed.size <= @positions.size
+    invariant every edge, position in @positions { (position < id) == (edge < listed.size) }
+    invariant every edge, each in listed { each == (old counts)[@positions[edge]] }
+
     if @roles[id] is :edge(_) { listed.push(count) }
   }
 
@@ -547,4 +575,56 @@ spec fn setting_out(travelers: [(Str, Int)], name: Str?) -> Int {
 
 spec fn Loads.count_at(self, name: Str) -> Ratio {
   if @by_node.get(name) is some(count) { count.value() } else { whole(0) }
+}
+
+// There's a figure for each edge, node and line, and for nothing else.
+spec fn Network.is_listed_in(self, loads: Loads) -> Bool {
+  loads.by_edge.size == @positions.size
+    and (every name: Text { loads.by_node.has(name) == @nodes.has(name) })
+    and (every name: Text { loads.by_line.has(name) == @line_numbers.has(name) })
+    and every line in @lines {
+      loads.by_line.get(line.name) is some(load) and load.riding.size == line.rides.size
+    }
+}
+
+// Those who come to a named node by an edge, or get off a line there.
+spec fn Network.entering(self, loads: Loads, node: Int) -> Ratio {
+  @passing(loads, :to, node, @graph.edges.size)
+}
+
+// Those who leave a named node by an edge, or get on a line there.
+spec fn Network.leaving(self, loads: Loads, node: Int) -> Ratio {
+  @passing(loads, :from, node, @graph.edges.size)
+}
+
+spec fn Network.passing(self, loads: Loads, end: balance.End, node: Int, count: Int) -> Ratio {
+  require count <= @graph.edges.size
+  decreases count
+
+  if count <= 0 { return whole(0) }
+  before = @passing(loads, end, node, count - 1)
+  edge = @graph.edges[count - 1]
+  if node == if end is :from { edge.from } else { edge.to } {
+    before.plus(@taking(loads, count - 1))
+  } else {
+    before
+  }
+}
+
+// The figure that a caller sees for an edge of the graph that has a named node at either end.
+spec fn Network.taking(self, loads: Loads, id: Int) -> Ratio {
+  require 0 <= id < @roles.size
+
+  match @roles[id] {
+    :edge(edge) => value_at(loads.by_edge, edge)
+    :line(number) => {
+      line = @lines[number]
+      load = loads.by_line.get(line.name) else return whole(0)
+      if is_named(@names, @graph.edges[id].from) {
+        value_at(load.on, id - line.getting_on(0))
+      } else {
+        value_at(load.off, id - line.getting_off(0) + 1)
+      }
+    }
+  }
 }

@@ -120,6 +120,10 @@ fn Network.lay(edit self, take line: Line) {
 pub data LineLoad { on: List<Fraction>, off: List<Fraction>, riding: List<Fraction> }
 
 fn load_of(line: Line, counted: Flow) -> LineLoad {
+  proved require line.first_node + line.rides.size <= counted.nodes.size
+  proved require line.first_edge + 3 * line.rides.size - 1 <= counted.edges.size
+  claim result.is_read_from(line, counted)
+
   stretches = line.rides.size
   var on = List.filled_by(stretches, i => counted.edges[line.getting_on(i)])
   var off = List.filled_by(stretches, i => counted.edges[line.getting_off(i)])
@@ -129,8 +133,25 @@ fn load_of(line: Line, counted: Flow) -> LineLoad {
 }
 
 fn Network.by_line(self, counted: Flow) -> Map<Text, LineLoad> {
+  require counted.nodes.size == @names.size, counted.edges.size == @roles.size
+  claim every name: Text { result.has(name) == @line_numbers.has(name) }
+  claim every line in @lines {
+    result.get(line.name) is some(load) and load.is_read_from(line, counted)
+  }
+
   var named = Map<Text, LineLoad>()
-  for line in @lines { named[line.name] = load_of(line, counted) }
+  for number, line in @lines {
+    invariant every name: Text {
+      named.has(name) == (@line_numbers.get(name) is some(other) and other < number)
+    }
+
+    invariant every other in @lines[..number] {
+      named.get(other.name) is some(load) and load.is_read_from(other, counted)
+    }
+
+    named[line.name] = load_of(line, counted)
+  }
+
   named
 }
 
@@ -166,4 +187,17 @@ spec fn names_just_the_stops(names: [Text?], line: Line) -> Bool {
   has_no_repeats(line.stops)
     and (every stop in line.stops { is_named(names, stop) })
     and every node, name in names { name is none or not line.has_node(node) }
+}
+
+// The load leaving each stop is the load arriving, less those who get off, plus those who get on.
+// The loads before the first stop and after the last are read as zero.
+spec fn LineLoad.is_balanced(self) -> Bool {
+  @on.size == @riding.size + 1
+    and @off.size == @riding.size + 1
+    and value_at(@off, 0) == whole(0)
+    and value_at(@on, @riding.size) == whole(0)
+    and every stop in 0..@on.size {
+      value_at(@riding, stop).plus(@off[stop].value())
+        == value_at(@riding, stop - 1).plus(@on[stop].value())
+    }
 }

@@ -74,3 +74,14 @@ pub spec fn total(travelers: [Fraction], count: Int) -> Ratio {
     total(travelers, count - 1).plus(travelers[count - 1].value())
   }
 }
+
+// A number that the list doesn't have is read as zero.
+pub spec fn value_at(travelers: [Fraction], at: Int) -> Ratio {
+  if 0 <= at < travelers.size { travelers[at].value() } else { whole(0) }
+}
+
+// Everybody who is at this node came by an edge, and leaves by one.
+pub spec fn is_passed_through(graph: Graph, flow: Flow, node: Int) -> Bool {
+  value_at(flow.nodes, node) == entering(graph, flow.edges, node)
+    and value_at(flow.nodes, node) == leaving(graph, flow.edges, node)
+}

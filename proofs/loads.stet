@@ -1,0 +1,153 @@
+// Lemmas that carry counts on the graph over to the figures that a caller sees.
+part of hyperpath
+
+spec fn Network.shows(self, loads: Loads, counted: Flow) -> Bool {
+  counted.nodes.size == @names.size
+    and counted.edges.size == @roles.size
+    and (every edge, id in @positions {
+      value_at(loads.by_edge, edge) == counted.edges[id].value()
+    })
+    and (every name, node in @nodes { loads.count_at(name) == counted.nodes[node].value() })
+    and every line in @lines {
+      loads.by_line.get(line.name) is some(load) and load.is_read_from(line, counted)
+    }
+}
+
+spec fn LineLoad.is_read_from(self, line: Line, counted: Flow) -> Bool {
+  stretches = line.rides.size
+  @riding.size == stretches
+    and @on.size == stretches + 1
+    and @off.size == stretches + 1
+    and (every i, each in @riding { each.value() == value_at(counted.nodes, line.first_node + i) })
+    and (every i, each in @on {
+      each.value()
+        == if i == stretches { whole(0) } else { value_at(counted.edges, line.getting_on(0) + i) }
+    })
+    and every i, each in @off {
+      each.value()
+        == if i == 0 { whole(0) } else { value_at(counted.edges, line.getting_off(0) + i - 1) }
+    }
+}
+
+proof fn balances_carry_over(network: Network, counted: Flow, loads: Loads) {
+  spec graph = network.graph
+
+  require network.is_listed_in(loads), network.shows(loads, counted)
+  require every node, name in network.names {
+    name is not none or balance.is_passed_through(graph, counted, node)
+  }
+
+  claim every id, edge in graph.edges {
+    if is_named(network.names, edge.from) { network.taking(loads, id) == counted.edges[id].value() }
+  } by {
+    edge_is_shown(network, counted, loads, id)
+  }
+
+  claim every _, node in network.nodes {
+    network.entering(loads, node) == balance.entering(graph, counted.edges, node)
+      and network.leaving(loads, node) == balance.leaving(graph, counted.edges, node)
+  } by {
+    passing_is_shown(network, counted, loads, :to, node, graph.edges.size)
+    passing_is_shown(network, counted, loads, :from, node, graph.edges.size)
+  }
+
+  claim every name, load in loads.by_line { load.is_balanced() } by {
+    line_is_balanced(graph, network.lines[network.line_numbers[name]], counted, load)
+  }
+}
+
+proof fn edge_is_shown(network: Network, counted: Flow, loads: Loads, id: Int) {
+  require network.shows(loads, counted), 0 <= id < network.graph.edges.size
+  claim if is_named(network.names, network.graph.edges[id].from)
+      or is_named(network.names, network.graph.edges[id].to) {
+    network.taking(loads, id) == counted.edges[id].value()
+  }
+}
+
+proof fn passing_is_shown(
+  network: Network,
+  counted: Flow,
+  loads: Loads,
+  end: balance.End,
+  node: Int,
+  count: Int,
+) {
+  require network.shows(loads, counted),
+    is_named(network.names, node),
+    count <= network.graph.edges.size
+  decreases count
+  claim network.passing(loads, end, node, count)
+    == balance.passing(network.graph.edges, counted.edges, end, node, node + 1, count)
+
+  if count <= 0 { return }
+  passing_is_shown(network, counted, loads, end, node, count - 1)
+  edge_is_shown(network, counted, loads, count - 1)
+}
+
+proof fn line_is_balanced(graph: Graph, line: Line, counted: Flow, load: LineLoad) {
+  require line.is_in(graph),
+    load.is_read_from(line, counted),
+    counted.edges.size == graph.edges.size
+  require every node in 0..graph.node_count {
+    if line.has_node(node) { balance.is_passed_through(graph, counted, node) }
+  }
+
+  claim load.is_balanced()
+
+  prove every stop in 0..load.on.size {
+    value_at(load.riding, stop).plus(load.off[stop].value())
+      == value_at(load.riding, stop - 1).plus(load.on[stop].value())
+  } by {
+    (on, off) = (load.on[stop].value(), load.off[stop].value())
+    stay = staying(line, counted, stop)
+    if stop < line.rides.size { count_aboard(graph, line, counted, stop, graph.edges.size) }
+    if stop > 0 {
+      count_aboard(graph, line, counted, stop - 1, graph.edges.size)
+    }
+
+    algebra.zero_and_one(whole(0))
+    prove value_at(load.riding, stop) == on.plus(stay)
+    prove value_at(load.riding, stop - 1) == stay.plus(off)
+    algebra.regroup_sum(on, stay, off)
+    algebra.commute(on, stay.plus(off))
+  }
+}
+
+// Those who stay on through a stop.
+spec fn staying(line: Line, counted: Flow, stop: Int) -> Ratio {
+  if 0 < stop < line.rides.size {
+    value_at(counted.edges, line.staying_on(0) + stop - 1)
+  } else {
+    whole(0)
+  }
+}
+
+// Those who ride a stretch got on or stayed on before it, and stay on or get off after it.
+proof fn count_aboard(graph: Graph, line: Line, counted: Flow, stretch: Int, count: Int) {
+  spec node = line.first_node + stretch
+  spec on = line.getting_on(0) + stretch
+  spec stay = line.staying_on(0) + stretch
+  spec off = line.getting_off(0) + stretch
+
+  require line.is_in(graph), counted.edges.size == graph.edges.size
+  require 0 <= stretch < line.rides.size, count <= graph.edges.size
+  decreases count
+
+  claim balance.passing(graph.edges, counted.edges, :to, node, node + 1, count)
+    == zero_unless(on < count, value_at(counted.edges, on))
+      .plus(zero_unless(stay - 1 < count, staying(line, counted, stretch)))
+  claim balance.passing(graph.edges, counted.edges, :from, node, node + 1, count)
+    == zero_unless(stay < count, staying(line, counted, stretch + 1))
+      .plus(zero_unless(off < count, value_at(counted.edges, off)))
+
+  algebra.zero_and_one(whole(0))
+  if count <= 0 { return }
+  count_aboard(graph, line, counted, stretch, count - 1)
+  algebra.zero_and_one(value_at(counted.edges, on))
+  algebra.zero_and_one(staying(line, counted, stretch + 1))
+  algebra.commute(whole(0), counted.edges[count - 1].value())
+}
+
+spec fn zero_unless(condition: Bool, x: Ratio) -> Ratio {
+  if condition { x } else { whole(0) }
+}
