@@ -292,8 +292,7 @@ pub fn Strategy.choices(self, at: Str) -> List<Choice> fails UnknownNode {
   claim succeeds == @network.nodes.has(at)
   claim if succeeds {
     result.map(choice => @network.positions[choice.edge])
-      == meaning.accepted_at(edges, @plan, @network.nodes[at], edges.size)
-        .filter(id => @network.roles[id] is :edge(_))
+      == @accepted_at(@network.nodes[at]).filter(id => @network.roles[id] is :edge(_))
   }
 
   claim if succeeds {
@@ -329,10 +328,20 @@ pub data Move { way: Way, to: Text, chance: Fraction }
 // one walk, or services and lines of which the traveler boards the first to come. There are none at
 // the destination, or where there's no way to it.
 pub fn Strategy.advice(self, at: Str) -> List<Move> fails UnknownNode {
+  claim succeeds == @network.nodes.has(at)
+  claim if succeeds {
+    ids = @accepted_at(@network.nodes[at])
+    result.size == ids.size and every i, move in result { @describes(move, ids[i]) }
+  }
+
   @accepted[@network.node(at)].map(id => @move_by(id))
 }
 
 fn Strategy.move_by(self, id: Size) -> Move {
+  proved require id < @network.roles.size
+    and is_named(@network.names, @network.graph.edges[id].from)
+  claim @describes(result, id)
+
   (way, to) = match @network.roles[id] {
     :edge(edge) => (Way.edge(edge), @network.graph.edges[id].to)
     :line(number) => {
@@ -561,6 +570,25 @@ spec fn Network.gained(
     and every name: Text {
       @nodes.has(name) == (earlier.nodes.has(name) or name == from or name == to)
     }
+}
+
+internal spec fn Strategy.accepted_at(self, node: Int) -> [Int] {
+  meaning.accepted_at(@network.graph.edges, @plan, node, @network.graph.edges.size)
+}
+
+// Whether a move is what a caller is told about this edge of the graph.
+internal spec fn Strategy.describes(self, move: Move, id: Int) -> Bool {
+  role = @network.roles.get(id) else return false
+  to = @network.nodes.get(move.to) else return false
+  move.chance.value() == meaning.chance_of(@plan, id) and match role {
+    :edge(edge) => move.way == :edge(edge) and to == @network.graph.edges[id].to
+    :line(number) => {
+      line = @network.lines[number]
+      move.way is :line(name)
+        and name == line.name
+        and line.stops.get(line.exit_from(@plan, id - line.first_edge)) == to
+    }
+  }
 }
 
 // Whether this many travelers can set out from the origin and arrive.

@@ -1,11 +1,13 @@
 // Laws about several calls of the package. This file is only here for its proofs, and the package's
-// users can't import it.
+// users can't import it. A node's *choices* here are all of its advice, both edges and lines.
 import ./core/advice
 import ./core/algebra
+import ./core/graph { Edge }
 import ./core/meaning
 import ./core/optimality
-import ./core/ratio { whole }
-import ./hyperpath { Fraction, Frequency, Network, Strategy }
+import ./core/ratio { Ratio, whole }
+import ./core/riding
+import ./hyperpath { Fraction, Frequency, Move, Network, Strategy, Way }
 
 pub fn chances_add_up_to_one(network: Network, destination: Str, name: Str) -> ProofOnly<Bool> {
   claim succeeds == (network.nodes.has(name) and network.nodes.has(destination))
@@ -21,30 +23,136 @@ pub fn chances_add_up_to_one(network: Network, destination: Str, name: Str) -> P
     invariant is_on_the_way or total.value() == whole(0)
 
     proof algebra.zero_and_one(total.value())
-    if edge.from == node { total = total.add(strategy.chance(id)) }
+    if edge.from != node { continue }
+    total = total.add(match network.roles[id] {
+      :edge(added) => strategy.chance(added)
+      :line(_) => strategy.plan.chances[id]
+    })
   }
 
   proof_only(total.value() == whole(if is_on_the_way { 1 } else { 0 }))
 }
 
-// Nobody who has a way to the destination is told that there's none. The route is a list of edges,
+// An edge by its id, or a ride between two positions on a line.
+pub type Leg = edge(Size) | ride(line: Size, on: Size, off: Size)
+
+// Nobody who has a way to the destination is told that there's none. The route is a list of legs,
 // from the last to the first, and is followed for as long as they join up and run.
-pub fn a_node_with_a_route_has_a_time(network: Network, destination: Str, route: [Size]) -> Bool {
+pub fn a_node_with_a_route_has_a_time(network: Network, destination: Str, route: [Leg]) -> Bool {
   claim succeeds == network.nodes.has(destination)
   claim if succeeds { result }
 
   strategy = network.strategy_to(destination)
   var here: Text = destination
-  for id in route {
+  for leg in route {
     invariant network.nodes.has(here) and meaning.reaches(strategy.plan, network.nodes[here])
 
-    edge = network.graph.edges.get(id) else break
-    if network.nodes.get(here) != edge.to { break }
-    if edge.mode is :service(frequency) and frequency.is_zero() { break }
-    here = network.names[edge.from] else break
+    match leg {
+      :edge(id) => {
+        edge = network.graph.edges[network.positions.get(id) else break]
+        if network.nodes.get(here) != edge.to { break }
+        if edge.mode is :service(frequency) and frequency.is_zero() { break }
+        here = network.names[edge.from] else return false
+      }
+      :ride(number, on, off) => {
+        line = network.lines.get(number) else break
+        if not (on < off < line.stops.size) or network.nodes.get(here) != line.stops[off] { break }
+        if line.frequency.is_zero() { break }
+        proof riding.no_exit_is_quicker(network.graph, strategy.plan, line, on, off)
+        prove meaning.is_no_shortcut(strategy.plan, network.graph.edges[line.first_edge + on])
+        here = network.names[line.stops[on]] else return false
+      }
+    }
   }
 
   strategy.expected_minutes(here) is not none
+}
+
+// The time that a move from this node takes, by the times that were given for its edge or line.
+spec fn minutes_of(network: Network, node: Int, move: Move) -> Ratio {
+  match move.way {
+    :edge(id) => {
+      position = network.positions.get(id) else return whole(0)
+      network.graph.edges[position].minutes.value()
+    }
+    :line(name) => {
+      number = network.line_numbers.get(name) else return whole(0)
+      line = network.lines[number]
+      on = line.stops.find_where(stop => stop == node) else return whole(0)
+      off = line.stops.find_last_where(stop => network.nodes.get(move.to) == stop)
+        else return whole(0)
+      riding.minutes_between(line, on, off)
+    }
+  }
+}
+
+// It's none for a walk.
+spec fn frequency_of(network: Network, way: Way) -> Ratio? {
+  match way {
+    :edge(id) => {
+      position = network.positions.get(id) else return none
+      rate_of(network.graph.edges[position])
+    }
+    :line(name) => {
+      number = network.line_numbers.get(name) else return none
+      network.lines[number].frequency.value()
+    }
+  }
+}
+
+spec fn rate_of(edge: Edge) -> Ratio? {
+  if edge.mode is :service(frequency) { frequency.value() } else { none }
+}
+
+// A move is just like its edge in the graph, though for a line that edge only goes to the next
+// stop.
+proof fn is_like_its_edge(strategy: Strategy, node: Int, move: Move, id: Int) {
+  spec network = strategy.network
+  spec plan = strategy.plan
+
+  require hyperpath.is_named(network.names, node), strategy.accepted_at(node).has(id)
+  require strategy.describes(move, id)
+
+  claim frequency_of(network, move.way) == rate_of(network.graph.edges[id])
+  claim network.nodes.get(move.to) is some(to)
+    and meaning.reaches(plan, to)
+    and meaning.rank_of(plan, to) < meaning.rank_of(plan, node)
+    and minutes_of(network, node, move).plus(meaning.minutes_from(plan, to))
+      == meaning.minutes_by(plan, network.graph.edges[id])
+
+  :line(number) = network.roles[id] else return
+  line = network.lines[number]
+  on = id - line.first_edge
+  prove 0 <= on < line.rides.size and line.stops[on] == node
+  riding.the_ride_ends_at_the_exit(network.graph, plan, line, on)
+  prove line.stops.find_where(stop => stop == node) == on
+  prove line.stops.find_last_where(stop => network.nodes.get(move.to) == stop)
+    == line.exit_from(plan, on)
+  prove minutes_of(network, node, move)
+    == riding.minutes_between(line, on, line.exit_from(plan, on))
+}
+
+// Wherever a traveler gets on a line, the time that the strategy counts for that is at least as
+// good as getting off at any later stop. So no advice is quicker by choosing other stops.
+pub proof fn no_stop_is_better_to_get_off_at(
+  strategy: Strategy,
+  number: Size,
+  on: Size,
+  off: Size,
+) {
+  spec network = strategy.network
+
+  require number < network.lines.size, on < off < network.lines[number].stops.size
+  require meaning.reaches(strategy.plan, network.lines[number].stops[off])
+
+  spec line = network.lines[number]
+  spec boarding = network.graph.edges[line.first_edge + on]
+  claim boarding.from == line.stops[on] and rate_of(boarding) == line.frequency.value()
+  claim meaning.reaches(strategy.plan, boarding.to)
+  claim meaning.minutes_by(strategy.plan, boarding)
+    .at_most(riding.minutes_aboard(line, strategy.plan, on, off))
+
+  riding.no_exit_is_quicker(network.graph, strategy.plan, line, on, off)
 }
 
 // The chances in a node's choices add up to one, and its expected time is its wait plus the average
@@ -55,7 +163,7 @@ pub fn the_choices_take_the_expected_time(strategy: Strategy, at: Str) -> ProofO
   claim succeeds == strategy.network.nodes.has(at)
   claim if succeeds { result }
 
-  choices = strategy.choices(at)
+  choices = strategy.advice(at)
   (some(minutes), some(wait)) = (strategy.expected_minutes(at), strategy.wait_minutes(at))
     else return proof_only(choices.is_empty())
 
@@ -65,48 +173,51 @@ pub fn the_choices_take_the_expected_time(strategy: Strategy, at: Str) -> ProofO
   }
 
   spec ids = meaning.accepted_at(graph.edges, strategy.plan, node, graph.edges.size)
-  var total = Fraction(0), average = Fraction(0)
+  spec var total = whole(0)
+  spec var average = whole(0)
   for i, choice in choices {
-    invariant meaning.Sums { weight: total.value(), minutes: average.value() }
+    invariant meaning.Sums { weight: total, minutes: average }
       == advice.sums_over(graph.edges, strategy.plan, ids, i)
 
-    prove choice.edge == ids[i]
+    proof is_like_its_edge(strategy, node, choice, ids[i])
     onward = strategy.expected_minutes(choice.to) else return proof_only(false)
-    total = total.add(choice.chance)
-    average =
-      average.add(choice.chance.mul(strategy.network.graph.edges[choice.edge].minutes.add(onward)))
+    spec by_choice = minutes_of(strategy.network, node, choice).plus(onward.value())
+    spec total = total.plus(choice.chance.value())
+    spec average = average.plus(choice.chance.value().times(by_choice))
   }
 
   proof advice.accepted_edges_are_all(graph, strategy.plan, node, graph.edges.size)
-  proof_only(total.value() == whole(1) and minutes.value() == wait.value().plus(average.value()))
+  proof_only(total == whole(1) and minutes.value() == wait.value().plus(average))
 }
 
-// A walk is a node's only choice, and there's no wait for it. A service's chance is its frequency
-// times the wait. Since the chances add up to one, the wait is one over the combined frequency.
+// A walk is a node's only choice, and there's no wait for it. The chance of a service or a line is
+// its frequency times the wait. Since the chances add up to one, the wait is one over the combined
+// frequency.
 pub fn the_wait_fits_the_choices(strategy: Strategy, at: Str) -> ProofOnly<Bool> {
   claim succeeds == strategy.network.nodes.has(at)
   claim if succeeds { result }
 
-  choices = strategy.choices(at)
+  choices = strategy.advice(at)
   wait = strategy.wait_minutes(at) else return proof_only(choices.is_empty())
   spec graph = strategy.network.graph
   spec node = strategy.network.nodes[at]
   spec ids = meaning.accepted_at(graph.edges, strategy.plan, node, graph.edges.size)
   prove every i, choice in choices {
-    choice.edge == ids[i] and if graph.edges[choice.edge].mode is :walk { choices.size == 1 }
+    frequency_of(strategy.network, choice.way) == rate_of(graph.edges[ids[i]])
+      and if graph.edges[ids[i]].mode is :walk { choices.size == 1 }
   } by {
-    if graph.edges[choice.edge].mode is :walk {
-      prove choice.edge == ids[i]
-      advice.a_certain_edge_is_alone(graph, strategy.plan, node, choice.edge)
+    is_like_its_edge(strategy, node, choice, ids[i])
+    if graph.edges[ids[i]].mode is :walk {
+      advice.a_certain_edge_is_alone(graph, strategy.plan, node, ids[i])
     }
   }
 
   proof_only(
     every choice in choices {
-      match graph.edges[choice.edge].mode {
-        :walk => choices.size == 1 and wait.value() == whole(0)
-        :service(frequency) => choice.chance.value() != whole(0)
-          and choice.chance.value() == frequency.value().times(wait.value())
+      if frequency_of(strategy.network, choice.way) is some(frequency) {
+        choice.chance.value() != whole(0) and choice.chance.value() == frequency.times(wait.value())
+      } else {
+        choices.size == 1 and wait.value() == whole(0)
       }
     }
   )
@@ -135,7 +246,7 @@ pub fn the_choices_lead_to_the_destination(
     }
 
     if visited.has(here) { return false }
-    choices = strategy.choices(here)
+    choices = strategy.advice(here)
     proof advice.accepted_edges_are_all(
       network.graph,
       strategy.plan,
@@ -143,8 +254,11 @@ pub fn the_choices_lead_to_the_destination(
       network.graph.edges.size,
     )
     if choices.is_empty() { return here == destination }
+    spec node = network.nodes[here]
     visited.push(here)
-    here = choices[pick % choices.size].to
+    choice = choices[pick % choices.size]
+    proof is_like_its_edge(strategy, node, choice, strategy.accepted_at(node)[pick % choices.size])
+    here = choice.to
   }
 
   true
@@ -152,27 +266,33 @@ pub fn the_choices_lead_to_the_destination(
 
 pub fn an_accepted_edge_beats_or_ties(strategy: Strategy, id: Size, from: Str, to: Str) -> Bool {
   spec edges = strategy.network.graph.edges
+  spec positions = strategy.network.positions
 
-  proved require id < edges.size
-  proved require strategy.network.nodes.get(from) == edges[id].from
-  proved require strategy.network.nodes.get(to) == edges[id].to
+  proved require id < positions.size
+  proved require strategy.network.nodes.get(from) == edges[positions[id]].from
+  proved require strategy.network.nodes.get(to) == edges[positions[id]].to
   claim succeeds and result
 
   if strategy.chance(id).is_zero() { return true }
   here = strategy.expected_minutes(from) else return false
   there = strategy.expected_minutes(to) else return false
-  strategy.network.graph.edges[id].minutes.add(there).compare(here) <= 0
+  strategy.network.graph.edges[strategy.network.positions[id]].minutes.add(there).compare(here) <= 0
 }
 
-// Taking any of a node's choices beats or ties waiting for the first of some other services. That
-// holds whichever they are: the node's other choices, all of its other services, or any mix.
-pub fn a_choice_beats_or_ties_waiting(strategy: Strategy, at: Str, others: [Int]) -> Bool {
+// Taking any of a node's choices beats or ties waiting for the first of some other services and
+// lines. That holds whichever they are: the node's other choices, all the rest, or any mix. They're
+// given as edges of the graph, where boarding a line is a service too.
+pub fn a_choice_beats_or_ties_waiting(
+  strategy: Strategy,
+  at: Str,
+  others: [Int],
+) -> ProofOnly<Bool> {
   claim succeeds == strategy.network.nodes.has(at)
   claim if succeeds { result }
 
   graph = strategy.network.graph
-  choices = strategy.choices(at)
-  node = strategy.network.nodes.get(at) else panic("choices found it")
+  choices = strategy.advice(at)
+  node = strategy.network.nodes.get(at) else panic("advice found it")
   var combined = Fraction(0), weighted = Fraction(0)
   for id, edge in graph.edges {
     invariant meaning.Sums { weight: combined.value(), minutes: weighted.value() }
@@ -186,7 +306,7 @@ pub fn a_choice_beats_or_ties_waiting(strategy: Strategy, at: Str, others: [Int]
     }
   }
 
-  if combined.is_zero() { return true }  // None of them would ever come.
+  if combined.is_zero() { return proof_only(true) }  // None of them would ever come.
   wait = combined.inverse()
   by_waiting = Fraction(1).add(weighted).mul(wait)
   spec expected = meaning.minutes_from(strategy.plan, node)
@@ -201,15 +321,18 @@ pub fn a_choice_beats_or_ties_waiting(strategy: Strategy, at: Str, others: [Int]
   }
 
   spec ids = meaning.accepted_at(graph.edges, strategy.plan, node, graph.edges.size)
+  spec var is_quick = true
   for i, choice in choices {
-    prove choice.edge == ids[i]
-    onward = strategy.expected_minutes(choice.to) else return false
-    by_taking = graph.edges[choice.edge].minutes.add(onward)
-    proof algebra.order_is_transitive(by_taking.value(), expected, by_waiting.value())
-    if by_taking.compare(by_waiting) > 0 { return false }
+    invariant is_quick
+
+    proof is_like_its_edge(strategy, node, choice, ids[i])
+    onward = strategy.expected_minutes(choice.to) else return proof_only(false)
+    spec by_taking = minutes_of(strategy.network, node, choice).plus(onward.value())
+    proof algebra.order_is_transitive(by_taking, expected, by_waiting.value())
+    spec is_quick = is_quick and by_taking.at_most(by_waiting.value())
   }
 
-  true
+  proof_only(is_quick)
 }
 
 // None stands for having no way to the destination.
@@ -233,6 +356,23 @@ pub fn adding_a_service_never_worsens_a_time(
 
   var larger = network
   _ = larger.add_service(from, to, travel_time, frequency) catch _ {}
+  is_as_quick(larger, network, origin, destination)
+}
+
+pub fn adding_a_line_never_worsens_a_time(
+  network: Network,
+  origin: Str,
+  destination: Str,
+  name: Str,
+  stops: [Str],
+  rides: [Duration],
+  frequency: Frequency,
+) -> ProofOnly<Bool> {
+  claim succeeds == (network.nodes.has(origin) and network.nodes.has(destination))
+  claim if succeeds { result }
+
+  var larger = network
+  larger.add_line(name, stops, rides, frequency) catch _ {}
   is_as_quick(larger, network, origin, destination)
 }
 
@@ -283,5 +423,6 @@ pub fn no_lookup_panics(strategy: Strategy, name: Str, id: Int) {
   _ = strategy.expected_minutes(name) catch _ {}
   _ = strategy.wait_minutes(name) catch _ {}
   _ = strategy.choices(name) catch _ {}
+  _ = strategy.advice(name) catch _ {}
   _ = strategy.chance(id) catch _ {}
 }

@@ -77,3 +77,23 @@ proof fn others_add_something(edges: [Edge], plan: Plan, ids: [Int], at: Int, co
   algebra.adding_increases(before, chance)
   algebra.adding_increases(chance, before)
 }
+
+pub proof fn an_edge_is_accepted(graph: Graph, plan: Plan, node: Int) {
+  require is_best(graph, plan), meaning.is_on_the_way(plan, node)
+  claim accepted_at(graph.edges, plan, node, graph.edges.size).size > 0
+
+  accepted_edges_are_all(graph, plan, node, graph.edges.size)
+}
+
+pub proof fn a_walk_takes_the_expected_time(graph: Graph, plan: Plan, id: Int) {
+  require is_best(graph, plan), 0 <= id < graph.edges.size
+  require accepts(plan, id), graph.edges[id].mode is :walk
+  claim meaning.minutes_from(plan, graph.edges[id].from) == minutes_by(plan, graph.edges[id])
+
+  edge = graph.edges[id]
+  a_certain_edge_is_alone(graph, plan, edge.from, id)
+  accepted_edges_are_all(graph, plan, edge.from, graph.edges.size)
+  algebra.zero_and_one(minutes_by(plan, edge))
+  algebra.commute(whole(0), minutes_by(plan, edge))
+  algebra.commute(whole(1), minutes_by(plan, edge))
+}

@@ -113,7 +113,7 @@ fn cancel(left: Nat, right: Nat) -> Canceled {
   claim right.value() == result.right.value() * result.common.value()
 
   if left.to_u64() == 1 or right.to_u64() == 1 {
-    return Canceled { common: Nat.from_u64(1), left, right }
+    return Canceled { common: Nat.from_u64(1), left: copy left, right: copy right }
   }
 
   common = left.gcd(right)

@@ -6,6 +6,7 @@
 // They can get off by a walk that takes no time.
 import ./fraction { Fraction }
 import ./graph { Edge, Graph }
+import ./meaning
 import ./plan { Plan }
 import ./ratio { whole }
 
@@ -72,9 +73,11 @@ pub fn Line.add_to(self, edit graph: Graph) {
 // Returns the position of the stop where a traveler who rides this stretch gets off.
 pub fn Line.exit(self, plan: Plan, stretch: Size) -> Size {
   require stretch < @rides.size, @first_edge + 3 * @rides.size - 1 <= plan.chances.size
-  claim stretch < result <= @rides.size
+  claim result == @exit_from(plan, stretch)
 
   for i in stretch..@rides.size - 1 {
+    invariant @exit_from(plan, i) == @exit_from(plan, stretch)
+
     if plan.chances[@staying_on(i)].is_zero() { return i + 1 }
   }
 
@@ -127,6 +130,14 @@ pub spec fn Line.allows(self, id: Int, edge: Edge) -> Bool {
       and edge.minutes.value() == whole(0)
       and edge.mode is :walk
   }
+}
+
+pub spec fn Line.exit_from(self, plan: Plan, stretch: Int) -> Int {
+  decreases @rides.size - stretch
+  claim if stretch < @rides.size { stretch < result <= @rides.size }
+
+  stays = stretch + 1 < @rides.size and meaning.accepts(plan, @staying_on(0) + stretch)
+  if stays { @exit_from(plan, stretch + 1) } else { stretch + 1 }
 }
 
 // No stop repeats, except that a line of three or more may end where it began.
