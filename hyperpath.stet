@@ -10,7 +10,6 @@ part lines, trips, proofs/loads
 import ./core/algebra
 import ./core/assignment { Trip }
 import ./core/balance { value_at }
-import ./core/check
 import ./core/conservation
 import ./core/flow { Flow }
 import ./core/fraction
@@ -248,8 +247,12 @@ pub fn Network.strategy_to(self, destination: Str) -> Strategy fails UnknownNode
     identical(result.network, self) and result.plan.destination == @nodes[destination]
   }
 
-  plan = search.best_plan(@graph, @node(destination))
-  if not check.confirms(@graph, plan) { panic("the search finds the best plan") }
+  claim if succeeds {
+    search.confirmed_plan(@graph, @nodes[destination]) == some(result.plan)
+  }
+
+  plan =
+    search.confirmed_plan(@graph, @node(destination)) else panic("the search finds the best plan")
   Strategy { network: self, accepted: plan.accepted_edges(@graph), plan }
 }
 

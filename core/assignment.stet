@@ -1,10 +1,18 @@
 // Sends trips to many destinations through a graph, each by its own destination's best plan.
-import ./check
+part proofs/assignment
+
+import ./algebra
+import ./balance { End, entering, leaving, passing }
+import ./conservation
 import ./flow { Flow }
 import ./fraction { Fraction }
-import ./graph { Graph }
+import ./graph { Edge, Graph }
+import ./meaning { reaches }
 import ./plan { Plan }
+import ./ratio { Ratio, whole }
 import ./search
+import ./tally { Measure, accounts_for, share, subtotal }
+import ./timing { moving, promised }
 
 pub data Trip { origin: Size, destination: Size, travelers: Int } where travelers >= 0
 
@@ -13,41 +21,73 @@ pub data Trip { origin: Size, destination: Size, travelers: Int } where traveler
 pub data Outcome { flow: Flow, waiting: Fraction, is_unserved: List<Bool> }
 
 pub fn assign(graph: Graph, trips: [Trip]) -> Outcome {
-  var outcome = Outcome {
-    flow: Flow {
-      nodes: List.filled(graph.node_count, Fraction(0)),
-      edges: List.filled(graph.edges.size, Fraction(0)),
-    },
-    waiting: Fraction(0),
-    is_unserved: List.filled(trips.size, false),
+  proved require are_in(graph, trips)
+  claim accounts_for(graph, trips, graph.node_count, result.flow, result.waiting.value())
+  claim result.is_unserved.size == trips.size
+  claim every row, trip in trips { result.is_unserved[row] == tally.is_unserved(graph, trip) }
+
+  var total = Flow {
+    nodes: List.filled(graph.node_count, Fraction(0)),
+    edges: List.filled(graph.edges.size, Fraction(0)),
   }
 
+  var waiting = Fraction(0), is_unserved = List.filled(trips.size, false)
+  proof start(graph, trips, total)
   for destination, rows in by_destination(graph, trips) {
-    if rows.is_empty() { continue }
-    plan = search.best_plan(graph, destination)
-    if not check.confirms(graph, plan) { panic("the search finds the best plan") }
-
-    var starting = List.filled(graph.node_count, Fraction(0))
-    for row in rows {
-      Trip { origin, travelers, .. } = trips[row]
-      if plan.outlooks[origin] is none {
-        outcome.is_unserved[row] = true
-      } else {
-        starting[origin] = starting[origin].add(Fraction(travelers))
-      }
+    invariant accounts_for(graph, trips, destination, total, waiting.value())
+    invariant is_unserved.size == trips.size
+    invariant every row, trip in trips {
+      is_unserved[row] == (trip.destination < destination and tally.is_unserved(graph, trip))
     }
 
+    if rows.is_empty() {
+      proof skip(graph, trips, destination, total, waiting.value())
+      continue
+    }
+
+    plan = search.confirmed_plan(graph, destination) else panic("the search finds the best plan")
+    for at, row in rows {
+      invariant is_unserved.size == trips.size
+      invariant every other, trip in trips {
+        is_unserved[other]
+          == ((trip.destination < destination or rows[..at].has(other))
+            and tally.is_unserved(graph, trip))
+      }
+
+      is_unserved[row] = plan.outlooks[trips[row].origin] is none
+    }
+
+    starting = place(graph, plan, trips, rows)
+    spec placed = starting
     counted = flow.follow(graph, plan, starting)
-    outcome.waiting = outcome.waiting.add(waiting(plan, counted))
-    add_each(edit outcome.flow.nodes, counted.nodes)
-    add_each(edit outcome.flow.edges, counted.edges)
+    proof follow_rows(graph, plan, trips, rows, placed, counted)
+
+    spec before = total
+    spec waited = waiting.value()
+    waiting = waiting.add(waiting_minutes(plan, counted.nodes))
+    add_each(edit total.nodes, counted.nodes)
+    add_each(edit total.edges, counted.edges)
+    proof add_destination(
+      graph,
+      trips,
+      destination,
+      before,
+      waited,
+      counted,
+      timing.waiting(plan, counted.nodes, graph.node_count),
+      total,
+    )
   }
 
-  outcome
+  Outcome { flow: total, waiting, is_unserved }
 }
 
 // Returns the positions of the trips to each node. One with no travelers needs no search.
 fn by_destination(graph: Graph, trips: [Trip]) -> List<List<Size>> {
+  proved require are_in(graph, trips)
+  claim result.size == graph.node_count
+  claim every node, rows in result { rows == rows_to(trips, node, trips.size) }
+
   var rows = List.filled(graph.node_count, List<Size>())
   for row, trip in trips {
     if trip.travelers > 0 { rows[trip.destination].push(row) }
@@ -56,9 +96,38 @@ fn by_destination(graph: Graph, trips: [Trip]) -> List<List<Size>> {
   rows
 }
 
-fn waiting(plan: Plan, counted: Flow) -> Fraction {
+// Returns the number of these rows' travelers who set out from each node, unless it's cut off.
+fn place(graph: Graph, plan: Plan, trips: [Trip], rows: [Size]) -> List<Fraction> {
+  proved require are_in(graph, trips) and are_bound_by(graph, plan, trips, rows)
+  claim is_placed(graph, plan, trips, rows, rows.size, result)
+
+  var starting = List.filled(graph.node_count, Fraction(0))
+  proof place_nobody(graph, plan, trips, rows, starting)
+  for at, row in rows {
+    invariant is_placed(graph, plan, trips, rows, at, starting)
+
+    Trip { origin, travelers, .. } = trips[row]
+    spec before = starting
+    if plan.outlooks[origin] is not none {
+      starting[origin] = starting[origin].add(Fraction(travelers))
+    }
+
+    proof place_row(graph, plan, trips, rows, at, before, starting)
+  }
+
+  starting
+}
+
+fn waiting_minutes(plan: Plan, present: [Fraction]) -> Fraction {
+  require present.size == plan.outlooks.size
+  claim result.value() == timing.waiting(plan, present, present.size)
+
   var minutes = Fraction(0)
-  for node, here in counted.nodes {
+  for node, here in present {
+    invariant minutes.value() == timing.waiting(plan, present, node)
+
+    proof algebra.zero_and_one(here.value())
+    proof algebra.zero_and_one(minutes.value())
     if plan.outlooks[node] is some(outlook) and not outlook.wait.is_zero() {
       minutes = minutes.add(here.mul(outlook.wait))
     }
@@ -68,7 +137,23 @@ fn waiting(plan: Plan, counted: Flow) -> Fraction {
 }
 
 fn add_each(edit totals: List<Fraction>, counts: [Fraction]) {
+  require totals.size == counts.size
+  claim is_sum(totals, old totals, counts)
+
   for i, count in counts {
+    invariant totals.size == counts.size
+    invariant every other, each in totals {
+      earlier = (old totals)[other].value()
+      each.value() == if other < i { earlier.plus(counts[other].value()) } else { earlier }
+    }
+
+    proof algebra.zero_and_one(totals[i].value())
     if not count.is_zero() { totals[i] = totals[i].add(count) }
+  }
+}
+
+pub spec fn are_in(graph: Graph, trips: [Trip]) -> Bool {
+  every trip in trips {
+    trip.origin < graph.node_count and trip.destination < graph.node_count
   }
 }

@@ -4,8 +4,10 @@
 // time is final, the node is *settled*, and each edge into it is offered to the node where that
 // edge starts. A node accepts every offer that comes up before its own expected time does, since
 // such an offer beats or ties waiting for the services that it has so far.
+import ./check
 import ./fraction { Fraction }
 import ./graph { Graph }
+import ./meaning
 import ./plan { Outlook, Plan }
 
 // An event's minutes are the time to the destination, by that edge or from that node.
@@ -28,7 +30,18 @@ type Search {
   plan: Plan,
 }
 
-pub fn best_plan(graph: Graph, destination: Size) -> Plan {
+// Returns the best plan, once it has been checked. It's only none if the search has a bug.
+pub fn confirmed_plan(graph: Graph, destination: Size) -> Plan? {
+  require destination < graph.node_count
+  claim if result is some(plan) {
+    plan.destination == destination and meaning.is_best(graph, plan)
+  }
+
+  plan = best_plan(graph, destination)
+  if check.confirms(graph, plan) { plan } else { none }
+}
+
+fn best_plan(graph: Graph, destination: Size) -> Plan {
   require destination < graph.node_count
   claim result.destination == destination
   claim terminates

@@ -1,0 +1,428 @@
+// Lemmas about placing the trips to one destination, and adding their flow to the others'.
+part of assignment
+
+// The positions of those of the first `count` trips that have travelers for this destination.
+spec fn rows_to(trips: [Trip], destination: Int, count: Int) -> [Int] {
+  require count <= trips.size
+  decreases count
+  claim every row in result {
+    0 <= row < count and trips[row].destination == destination and trips[row].travelers > 0
+  }
+
+  claim every row in 0..count {
+    if trips[row].destination == destination and trips[row].travelers > 0 { result.has(row) }
+  }
+
+  if count <= 0 { return [] }
+  before = rows_to(trips, destination, count - 1)
+  trip = trips[count - 1]
+  if trip.destination == destination and trip.travelers > 0 { before + [count - 1] } else { before }
+}
+
+// Adds up the trips at the first `count` of these positions.
+spec fn over(graph: Graph, trips: [Trip], rows: [Int], measure: Measure, count: Int) -> Ratio {
+  require count <= rows.size
+  decreases count
+
+  if count <= 0 { return whole(0) }
+  before = over(graph, trips, rows, measure, count - 1)
+  trip = trips.get(rows[count - 1]) else return before
+  before.plus(share(graph, trip, measure))
+}
+
+spec fn are_bound_by(graph: Graph, plan: Plan, trips: [Trip], rows: [Int]) -> Bool {
+  meaning.is_best(graph, plan) and every row in rows {
+    0 <= row < trips.size
+      and trips[row].destination == plan.destination
+      and tally.plan_for(graph, trips[row]) == some(plan)
+  }
+}
+
+spec fn is_placed(
+  graph: Graph,
+  plan: Plan,
+  trips: [Trip],
+  rows: [Int],
+  count: Int,
+  starting: [Fraction],
+) -> Bool {
+  require count <= rows.size
+
+  starting.size == graph.node_count
+    and promised(plan, starting, starting.size) == over(graph, trips, rows, :minutes, count)
+    and every node, here in starting {
+      here.value() == over(graph, trips, rows, :setting_out(node), count)
+        and (reaches(plan, node) or here.value() == whole(0))
+        and over(graph, trips, rows, :arriving(node), count)
+          == if node == plan.destination {
+            balance.total(starting, starting.size)
+          } else {
+            whole(0)
+          }
+    }
+}
+
+proof fn place_nobody(graph: Graph, plan: Plan, trips: [Trip], rows: [Int], starting: [Fraction]) {
+  require starting.size == graph.node_count, every each in starting { each.value() == whole(0) }
+  claim is_placed(graph, plan, trips, rows, 0, starting)
+
+  conservation.total_of_nobody(starting, starting.size)
+  promise_nothing(plan, starting, starting.size)
+}
+
+proof fn promise_nothing(plan: Plan, starting: [Fraction], count: Int) {
+  require every each in starting { each.value() == whole(0) }
+  decreases count
+  claim promised(plan, starting, count) == whole(0)
+
+  if count > 0 { promise_nothing(plan, starting, count - 1) }
+}
+
+proof fn place_row(
+  graph: Graph,
+  plan: Plan,
+  trips: [Trip],
+  rows: [Int],
+  at: Int,
+  before: [Fraction],
+  after: [Fraction],
+) {
+  require are_in(graph, trips), are_bound_by(graph, plan, trips, rows), 0 <= at < rows.size
+  require is_placed(graph, plan, trips, rows, at, before), after.size == before.size
+
+  spec trip = trips[rows[at]]
+
+  require every node, here in after {
+    earlier = before[node].value()
+    here.value()
+      == if node == trip.origin and reaches(plan, node) {
+        earlier.plus(whole(trip.travelers))
+      } else {
+        earlier
+      }
+  }
+
+  claim is_placed(graph, plan, trips, rows, at + 1, after)
+
+  added = whole(if reaches(plan, trip.origin) { trip.travelers } else { 0 })
+  algebra.zero_and_one(before[trip.origin].value())
+  algebra.zero_and_one(whole(0))
+  conservation.add_to_total(before, after, trip.origin, added, after.size)
+  add_to_promise(plan, before, after, trip.origin, added, after.size)
+  algebra.zero_and_one(meaning.minutes_from(plan, trip.origin))
+  algebra.commute(meaning.minutes_from(plan, trip.origin), whole(0))
+  prove share(graph, trip, :minutes) == added.times(meaning.minutes_from(plan, trip.origin))
+  prove every node, here in after {
+    here.value() == over(graph, trips, rows, :setting_out(node), at + 1)
+  } by {
+    algebra.zero_and_one(before[node].value())
+  }
+}
+
+proof fn add_to_promise(
+  plan: Plan,
+  before: [Fraction],
+  after: [Fraction],
+  at: Int,
+  added: Ratio,
+  count: Int,
+) {
+  spec extra = added.times(meaning.minutes_from(plan, at))
+
+  require after.size == before.size, count <= before.size, 0 <= at
+  require every i, each in after {
+    each.value() == if i == at { before[i].value().plus(added) } else { before[i].value() }
+  }
+
+  decreases count
+
+  claim promised(plan, after, count)
+    == if at < count {
+      promised(plan, before, count).plus(extra)
+    } else {
+      promised(plan, before, count)
+    }
+
+  if count <= 0 { return }
+  add_to_promise(plan, before, after, at, added, count - 1)
+  minutes = meaning.minutes_from(plan, count - 1)
+  (so_far, last) = (promised(plan, before, count - 1), before[count - 1].value().times(minutes))
+  algebra.distribute(minutes, before[count - 1].value(), added)
+  algebra.commute(minutes, before[count - 1].value().plus(added))
+  algebra.regroup_sum(so_far, extra, last)
+  algebra.regroup_sum(so_far, last, extra)
+}
+
+// The flow and the waiting are just those of the trips at these positions.
+spec fn accounts_for_rows(
+  graph: Graph,
+  trips: [Trip],
+  rows: [Int],
+  counted: Flow,
+  waiting: Ratio,
+) -> Bool {
+  counted.nodes.size == graph.node_count
+    and counted.edges.size == graph.edges.size
+    and waiting.plus(moving(graph.edges, counted.edges, graph.edges.size))
+      == over(graph, trips, rows, :minutes, rows.size)
+    and every node, here in counted.nodes {
+      here.value() == over(graph, trips, rows, :setting_out(node), rows.size)
+          .plus(entering(graph, counted.edges, node))
+        and here.value() == over(graph, trips, rows, :arriving(node), rows.size)
+          .plus(leaving(graph, counted.edges, node))
+    }
+}
+
+proof fn follow_rows(
+  graph: Graph,
+  plan: Plan,
+  trips: [Trip],
+  rows: [Int],
+  starting: [Fraction],
+  counted: Flow,
+) {
+  require meaning.is_best(graph, plan), is_placed(graph, plan, trips, rows, rows.size, starting)
+  require balance.follows(graph, plan, starting, counted)
+  claim accounts_for_rows(
+    graph,
+    trips,
+    rows,
+    counted,
+    timing.waiting(plan, counted.nodes, graph.node_count),
+  )
+
+  conservation.everybody_arrives(graph, plan, starting, counted)
+  timing.the_promised_time_is_spent(graph, plan, starting, counted)
+  prove every node, here in counted.nodes {
+    here.value() == over(graph, trips, rows, :arriving(node), rows.size)
+      .plus(leaving(graph, counted.edges, node))
+  } by {
+    algebra.zero_and_one(here.value())
+    algebra.commute(here.value(), whole(0))
+  }
+}
+
+proof fn start(graph: Graph, trips: [Trip], total: Flow) {
+  require total.nodes.size == graph.node_count, total.edges.size == graph.edges.size
+  require every each in total.nodes { each.value() == whole(0) }
+  require every each in total.edges { each.value() == whole(0) }
+  claim accounts_for(graph, trips, 0, total, whole(0))
+
+  algebra.zero_and_one(whole(0))
+  nobody_moves(graph.edges, total.edges, 0, graph.edges.size)
+  split_trips(graph, trips, :minutes, 0, trips.size)
+  prove every node in 0..graph.node_count {
+    entering(graph, total.edges, node) == whole(0)
+      and leaving(graph, total.edges, node) == whole(0)
+      and subtotal(graph, trips, :setting_out(node), 0, trips.size) == whole(0)
+      and subtotal(graph, trips, :arriving(node), 0, trips.size) == whole(0)
+  } by {
+    nobody_moves(graph.edges, total.edges, node, graph.edges.size)
+    split_trips(graph, trips, :setting_out(node), 0, trips.size)
+    split_trips(graph, trips, :arriving(node), 0, trips.size)
+  }
+}
+
+proof fn nobody_moves(edges: [Edge], taking: [Fraction], node: Int, count: Int) {
+  require count <= edges.size, every each in taking { each.value() == whole(0) }
+  decreases count
+  claim moving(edges, taking, count) == whole(0)
+  claim passing(edges, taking, :to, node, node + 1, count) == whole(0)
+  claim passing(edges, taking, :from, node, node + 1, count) == whole(0)
+
+  if count > 0 { nobody_moves(edges, taking, node, count - 1) }
+}
+
+// A destination that has no travelers adds nothing.
+proof fn skip(graph: Graph, trips: [Trip], destination: Int, total: Flow, waiting: Ratio) {
+  require accounts_for(graph, trips, destination, total, waiting)
+  require rows_to(trips, destination, trips.size).size == 0
+  claim accounts_for(graph, trips, destination + 1, total, waiting)
+
+  prove every measure: Measure {
+    subtotal(graph, trips, measure, destination + 1, trips.size)
+      == subtotal(graph, trips, measure, destination, trips.size)
+  } by {
+    split_trips(graph, trips, measure, destination, trips.size)
+    algebra.zero_and_one(subtotal(graph, trips, measure, destination, trips.size))
+  }
+}
+
+proof fn add_destination(
+  graph: Graph,
+  trips: [Trip],
+  destination: Int,
+  before: Flow,
+  waited: Ratio,
+  counted: Flow,
+  waiting: Ratio,
+  after: Flow,
+) {
+  spec rows = rows_to(trips, destination, trips.size)
+
+  require accounts_for(graph, trips, destination, before, waited)
+  require accounts_for_rows(graph, trips, rows, counted, waiting)
+  require is_sum(after.nodes, before.nodes, counted.nodes),
+    is_sum(after.edges, before.edges, counted.edges)
+
+  claim accounts_for(graph, trips, destination + 1, after, waited.plus(waiting))
+
+  edges = graph.edges
+  split_trips(graph, trips, :minutes, destination, trips.size)
+  add_moving(edges, before.edges, counted.edges, after.edges, edges.size)
+  algebra.swap_middle(
+    waited,
+    waiting,
+    moving(edges, before.edges, edges.size),
+    moving(edges, counted.edges, edges.size),
+  )
+  prove every node, here in after.nodes {
+    here.value() == subtotal(graph, trips, :setting_out(node), destination + 1, trips.size)
+        .plus(entering(graph, after.edges, node))
+      and here.value() == subtotal(graph, trips, :arriving(node), destination + 1, trips.size)
+        .plus(leaving(graph, after.edges, node))
+  } by {
+    add_at_node(
+      graph,
+      trips,
+      destination,
+      before.edges,
+      counted.edges,
+      after.edges,
+      :setting_out(node),
+      :to,
+      node,
+    )
+    add_at_node(
+      graph,
+      trips,
+      destination,
+      before.edges,
+      counted.edges,
+      after.edges,
+      :arriving(node),
+      :from,
+      node,
+    )
+  }
+}
+
+proof fn add_at_node(
+  graph: Graph,
+  trips: [Trip],
+  destination: Int,
+  a: [Fraction],
+  b: [Fraction],
+  sum: [Fraction],
+  measure: Measure,
+  end: End,
+  node: Int,
+) {
+  spec rows = rows_to(trips, destination, trips.size)
+  spec earlier = subtotal(graph, trips, measure, destination, trips.size)
+  spec added = over(graph, trips, rows, measure, rows.size)
+  spec on_a = passing(graph.edges, a, end, node, node + 1, graph.edges.size)
+  spec on_b = passing(graph.edges, b, end, node, node + 1, graph.edges.size)
+
+  require is_sum(sum, a, b)
+
+  claim subtotal(graph, trips, measure, destination + 1, trips.size)
+      .plus(passing(graph.edges, sum, end, node, node + 1, graph.edges.size))
+    == earlier.plus(on_a).plus(added.plus(on_b))
+
+  split_trips(graph, trips, measure, destination, trips.size)
+  add_passing(graph.edges, a, b, sum, end, node, graph.edges.size)
+  algebra.swap_middle(earlier, added, on_a, on_b)
+}
+
+spec fn is_sum(sum: [Fraction], a: [Fraction], b: [Fraction]) -> Bool {
+  a.size == sum.size
+    and b.size == sum.size
+    and every i, each in sum { each.value() == a[i].value().plus(b[i].value()) }
+}
+
+proof fn add_passing(
+  edges: [Edge],
+  a: [Fraction],
+  b: [Fraction],
+  sum: [Fraction],
+  end: End,
+  node: Int,
+  count: Int,
+) {
+  require is_sum(sum, a, b), count <= edges.size
+  decreases count
+  claim passing(edges, sum, end, node, node + 1, count)
+    == passing(edges, a, end, node, node + 1, count)
+      .plus(passing(edges, b, end, node, node + 1, count))
+
+  algebra.zero_and_one(whole(0))
+  if count <= 0 { return }
+  add_passing(edges, a, b, sum, end, node, count - 1)
+  algebra.swap_middle(
+    passing(edges, a, end, node, node + 1, count - 1),
+    passing(edges, b, end, node, node + 1, count - 1),
+    balance.value_at(a, count - 1),
+    balance.value_at(b, count - 1),
+  )
+}
+
+proof fn add_moving(edges: [Edge], a: [Fraction], b: [Fraction], sum: [Fraction], count: Int) {
+  require is_sum(sum, a, b), sum.size == edges.size, count <= edges.size
+  decreases count
+  claim moving(edges, sum, count) == moving(edges, a, count).plus(moving(edges, b, count))
+
+  algebra.zero_and_one(whole(0))
+  if count <= 0 { return }
+  add_moving(edges, a, b, sum, count - 1)
+  (x, y, minutes) = (a[count - 1].value(), b[count - 1].value(), edges[count - 1].minutes.value())
+  algebra.distribute(minutes, x, y)
+  algebra.commute(minutes, x.plus(y))
+  algebra.swap_middle(
+    moving(edges, a, count - 1),
+    moving(edges, b, count - 1),
+    x.times(minutes),
+    y.times(minutes),
+  )
+}
+
+proof fn split_trips(graph: Graph, trips: [Trip], measure: Measure, destination: Int, count: Int) {
+  spec rows = rows_to(trips, destination, count)
+
+  require count <= trips.size
+  decreases count
+
+  claim subtotal(graph, trips, measure, 0, count) == whole(0)
+  claim subtotal(graph, trips, measure, destination + 1, count)
+    == subtotal(graph, trips, measure, destination, count)
+      .plus(over(graph, trips, rows, measure, rows.size))
+
+  algebra.zero_and_one(whole(0))
+  if count <= 0 { return }
+  split_trips(graph, trips, measure, destination, count - 1)
+  earlier = rows_to(trips, destination, count - 1)
+  later_rows_add_nothing(graph, trips, earlier, rows, measure, earlier.size)
+  below = subtotal(graph, trips, measure, destination, count - 1)
+  at = over(graph, trips, earlier, measure, earlier.size)
+  last = share(graph, trips[count - 1], measure)
+  algebra.zero_and_one(below.plus(at))
+  algebra.regroup_sum(below, at, last)
+  algebra.regroup_sum(below, last, at)
+}
+
+proof fn later_rows_add_nothing(
+  graph: Graph,
+  trips: [Trip],
+  rows: [Int],
+  longer: [Int],
+  measure: Measure,
+  count: Int,
+) {
+  require rows.is_prefix_of(longer), count <= rows.size
+  decreases count
+  claim over(graph, trips, longer, measure, count) == over(graph, trips, rows, measure, count)
+
+  if count > 0 {
+    later_rows_add_nothing(graph, trips, rows, longer, measure, count - 1)
+  }
+}
