@@ -19,6 +19,8 @@ import ./core/meaning
 import ./core/plan { Plan }
 import ./core/ratio { whole }
 import ./core/search
+import ./core/tally
+import ./core/timing
 
 // Times, chances and numbers of travelers are all exact fractions.
 pub type Fraction = fraction.Fraction

@@ -7,6 +7,7 @@ import ./core/meaning
 import ./core/optimality
 import ./core/ratio { Ratio, whole }
 import ./core/riding
+import ./core/tally
 import ./hyperpath { Fraction, Frequency, Move, Network, Strategy, Way }
 
 pub fn chances_add_up_to_one(network: Network, destination: Str, name: Str) -> ProofOnly<Bool> {
@@ -414,6 +415,33 @@ fn is_as_quick(
     network.nodes[origin],
   )
   proof_only(is_no_worse(after, before))
+}
+
+// The claims of `assign` judge each row by what its destination's strategy tells a caller: whether
+// it's unserved, and otherwise how many set out and arrive, and their expected time.
+pub fn a_row_goes_by_its_own_strategy(
+  network: Network,
+  origin: Str,
+  destination: Str,
+  count: Int,
+) -> ProofOnly<Bool> {
+  require count >= 0
+  claim succeeds == (network.nodes.has(origin) and network.nodes.has(destination))
+  claim if succeeds { result }
+
+  minutes = network.strategy_to(destination).expected_minutes(origin)
+  spec row = (origin, destination, count)
+  spec served = whole(if minutes is none { 0 } else { count })
+  spec time = if minutes is some(each) { each.value() } else { whole(0) }
+  proof algebra.zero_and_one(time)
+  proof algebra.commute(time, whole(0))
+  proof_only(
+    network.is_unserved(row) == (count > 0 and minutes is none)
+      and network.trip_of(row) is some(trip)
+      and tally.share(network.graph, trip, :setting_out(network.nodes[origin])) == served
+      and tally.share(network.graph, trip, :arriving(network.nodes[destination])) == served
+      and tally.share(network.graph, trip, :minutes) == served.times(time)
+  )
 }
 
 // Whatever name or number a caller looks up in a strategy, they get an answer or a failure.

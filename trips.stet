@@ -29,26 +29,48 @@ BadTrip is Shown {
 // who follow their own destination's best strategy. Rows whose travelers have no way to go load
 // nothing, and are returned as unserved, in order.
 pub fn Network.assign(self, rows: [(Str, Str, Int)]) -> Assignment fails BadTrip {
-  assignment.Outcome { flow: counted, waiting, is_unserved } =
-    assignment.assign(@graph, @trips(rows))
-  var unserved = List<(Text, Text, Int)>()
-  for row, (origin, destination, count) in rows {
-    if is_unserved[row] { unserved.push((origin, destination, count)) }
+  claim succeeds == every row in rows { @is_good_row(row) }
+  claim if succeeds { @is_listed_in(result.loads) }
+  claim if succeeds {
+    every _, load in result.loads.by_line { load.is_balanced() }
   }
 
-  var riding = Fraction(0), walking = Fraction(0), boardings = Fraction(0)
-  for id, edge in @graph.edges {
-    taking = counted.edges[id]
-    if edge.mode is :service(_) { boardings = boardings.add(taking) }
-    if edge.mode is :walk and @roles[id] is :edge(_) {
-      walking = walking.add(taking.mul(edge.minutes))
-    } else {
-      riding = riding.add(taking.mul(edge.minutes))
+  // Just the rows whose travelers have no way to go are unserved.
+  claim if succeeds { result.unserved == rows.filter(row => @is_unserved(row)) }
+
+  // The others all set out and arrive, and nobody is made up or lost at any node on the way.
+  claim if succeeds {
+    every name, node in @nodes {
+      result.loads.count_at(name) == tally.total(@graph, @trips(rows), :setting_out(node))
+          .plus(@entering(result.loads, node))
+        and result.loads.count_at(name)
+          == tally.total(@graph, @trips(rows), :arriving(node)).plus(@leaving(result.loads, node))
     }
   }
 
+  // They spend just their expected times.
+  claim if succeeds {
+    result.waiting_minutes.value()
+        .plus(result.riding_minutes.value().plus(result.walking_minutes.value()))
+      == tally.total(@graph, @trips(rows), :minutes)
+  }
+
+  trips = @trips(rows)
+  assignment.Outcome { flow: counted, waiting, is_unserved } = assignment.assign(@graph, trips)
+  var unserved = List<(Text, Text, Int)>()
+  for row, (origin, destination, count) in rows {
+    invariant unserved == rows[..row].filter(other => @is_unserved(other))
+
+    if is_unserved[row] { unserved.push((origin, destination, count)) }
+  }
+
+  (riding, walking, boardings) = @add_up(counted.edges)
+  proof nobody_starts_aboard(self, trips, counted, waiting.value())
+  spec final = counted
+  loads = @loads_of(counted)
+  proof balances_carry_over(self, final, loads)
   Assignment {
-    loads: @loads_of(counted),
+    loads,
     waiting_minutes: waiting,
     riding_minutes: riding,
     walking_minutes: walking,
@@ -58,6 +80,11 @@ pub fn Network.assign(self, rows: [(Str, Str, Int)]) -> Assignment fails BadTrip
 }
 
 fn Network.trips(self, rows: [(Str, Str, Int)]) -> List<Trip> fails BadTrip {
+  claim succeeds == every row in rows { @is_good_row(row) }
+  claim if succeeds {
+    result.size == rows.size and every i, trip in result { @trip_of(rows[i]) == some(trip) }
+  }
+
   var trips = List<Trip>()
   for row, (from, to, travelers) in rows {
     origin = @nodes.get(from) else fail BadTrip { row, reason: :unknown_node(from) }
@@ -67,4 +94,42 @@ fn Network.trips(self, rows: [(Str, Str, Int)]) -> List<Trip> fails BadTrip {
   }
 
   trips
+}
+
+// Returns the minutes of riding, the minutes of walking and the boardings on the graph's edges.
+fn Network.add_up(self, counts: [Fraction]) -> (Fraction, Fraction, Fraction) {
+  require counts.size == @graph.edges.size
+  claim result.0.value().plus(result.1.value()) == timing.moving(@graph.edges, counts, counts.size)
+
+  var riding = Fraction(0), walking = Fraction(0), boardings = Fraction(0)
+  for id, edge in @graph.edges {
+    invariant riding.value().plus(walking.value()) == timing.moving(@graph.edges, counts, id)
+
+    if edge.mode is :service(_) { boardings = boardings.add(counts[id]) }
+    minutes = counts[id].mul(edge.minutes)
+    proof algebra.regroup_sum(riding.value(), walking.value(), minutes.value())
+    proof algebra.regroup_sum(riding.value(), minutes.value(), walking.value())
+    if edge.mode is :walk and @roles[id] is :edge(_) {
+      walking = walking.add(minutes)
+    } else {
+      riding = riding.add(minutes)
+    }
+  }
+
+  (riding, walking, boardings)
+}
+
+// The claims on tables are written in terms of these definitions, and those in core/tally.stet.
+
+spec fn Network.is_good_row(self, row: (Str, Str, Int)) -> Bool {
+  @nodes.has(row.0) and @nodes.has(row.1) and row.2 >= 0
+}
+
+internal spec fn Network.trip_of(self, row: (Str, Str, Int)) -> Trip? {
+  (some(origin), some(destination)) = (@nodes.get(row.0), @nodes.get(row.1)) else return none
+  if 0 <= row.2 <= Int.max_value() { Trip { origin, destination, travelers: row.2 } } else { none }
+}
+
+internal spec fn Network.is_unserved(self, row: (Str, Str, Int)) -> Bool {
+  @trip_of(row) is some(trip) and tally.is_unserved(@graph, trip)
 }

@@ -151,3 +151,34 @@ proof fn count_aboard(graph: Graph, line: Line, counted: Flow, stretch: Int, cou
 spec fn zero_unless(condition: Bool, x: Ratio) -> Ratio {
   if condition { x } else { whole(0) }
 }
+
+proof fn nobody_starts_aboard(network: Network, trips: [Trip], counted: Flow, waiting: Ratio) {
+  spec graph = network.graph
+
+  require tally.accounts_for(graph, trips, graph.node_count, counted, waiting)
+  require every trip in trips {
+    is_named(network.names, trip.origin) and is_named(network.names, trip.destination)
+  }
+
+  claim every node, name in network.names {
+    name is not none or balance.is_passed_through(graph, counted, node)
+  } by {
+    if name is none {
+      no_trip_ends_at(graph, trips, node, trips.size)
+      algebra.zero_and_one(balance.entering(graph, counted.edges, node))
+      algebra.commute(balance.entering(graph, counted.edges, node), whole(0))
+      algebra.zero_and_one(balance.leaving(graph, counted.edges, node))
+      algebra.commute(balance.leaving(graph, counted.edges, node), whole(0))
+    }
+  }
+}
+
+proof fn no_trip_ends_at(graph: Graph, trips: [Trip], node: Int, count: Int) {
+  require count <= trips.size,
+    every trip in trips { trip.origin != node and trip.destination != node }
+  decreases count
+  claim tally.subtotal(graph, trips, :setting_out(node), graph.node_count, count) == whole(0)
+  claim tally.subtotal(graph, trips, :arriving(node), graph.node_count, count) == whole(0)
+
+  if count > 0 { no_trip_ends_at(graph, trips, node, count - 1) }
+}
