@@ -3,8 +3,9 @@
 Take whichever comes first. Without a timetable, the best plan is often to board the first of
 several acceptable services. Given a network whose services are known only by their frequencies,
 this Stet package works out which ones to accept at each node, by the method of Spiess and Florian.
-It gives expected times, the chance of taking each edge, and how travelers spread out. All of them
-are exact fractions, so a tie is a tie and chances add up to exactly one.
+It gives expected times, the chance of taking each edge or line, how travelers spread out, and how
+full each line gets. All of them are exact fractions, so a tie is a tie and chances add up to exactly
+one. Counts are averages, so one traveler can be half on each of two services.
 
 ## Using it
 Add it to a program with `stet add PATH/TO/THIS/FOLDER transit/hyperpath`.
@@ -30,37 +31,84 @@ fn main() {
 
 demo/main.stet is a longer example. Build it with `stet build demo/main.stet -o tmp/demo`.
 
+### Lines and trip tables
+```stet
+import transit/hyperpath { Network, once_every }
+
+fn main() {
+  var network = Network.new()
+  network.add_line("Red", ["A", "B", "C"], [5m, 5m], once_every(10m))
+  network.add_service("A", "C", 12m, once_every(20m))
+  network.add_walk("C", "D", 3m)
+
+  for move in network.strategy_to("D").advice("A") {
+    match move.way {
+      :line(name) => Console.print("{name} to {move.to}: {move.chance}")  // Red to C: 2/3
+      :edge(id) => Console.print("edge {id} to {move.to}: {move.chance}")  // edge 0 to C: 1/3
+    }
+  }
+
+  answer = network.assign([("A", "D", 30), ("B", "C", 4), ("D", "A", 5)])
+  red = answer.loads.by_line["Red"]
+  Console.print("{red.on} {red.off} {red.riding}")  // [20, 4, 0] [0, 0, 24] [20, 24]
+  Console.print("{answer.waiting_minutes} {answer.boardings}")  // 240 34
+  for (from, to, count) in answer.unserved {
+    Console.print("{count} can't get from {from} to {to}")  // 5 can't get from D to A
+  }
+}
+```
+
+**A line can't call at a stop twice,** except that one of three or more stops may end where it
+began. Everybody gets off at the last stop even then, so on the ring A, B, C, A, a traveler from C to
+B gets off at A and waits again. Add the way back as a line of its own.
+
+### Calls
 | Call | What it does |
 |-|-|
 | `network.add_service(from, to, time, frequency)` | Adds a one-way service, and returns its edge's id. Ids count from 0. |
 | `network.add_walk(from, to, time)` | Adds a one-way edge that's always available. |
-| `once_every(7m)`, `per_hour(8)`, `Frequency { departures: 5, period: 2h }` | Make a frequency. A service with no departures is never taken. |
+| `network.add_line(name, stops, rides, frequency)` | Adds a one-way line, with a ride time from each stop to the next. Its stops are ordinary nodes, and it uses up no edge ids. |
+| `once_every(7m)`, `per_hour(8)`, `Frequency { departures: 5, period: 2h }` | Make a frequency. A service or a line with no departures is never taken. |
 | `network.strategy_to(destination)` | Finds the best strategy from every node at once. |
 | `strategy.expected_minutes(node)` | The time to the destination, waits included, or none if there's no way there. |
 | `strategy.wait_minutes(node)` | The wait at just that node. |
-| `strategy.choices(node)` | The edges to accept there, with where each leads and its chance. |
+| `strategy.advice(node)` | The edges and lines to accept there, in the order in which they were added. Each has where it leads or where to get off, and its chance. |
+| `strategy.choices(node)` | Just the edges among those. Where lines are accepted too, these chances add up to less than one. |
 | `strategy.chance(edge)` | The chance of leaving by an edge, for a traveler who is at its start. |
 | `strategy.spread([(origin, travelers), …])` | The expected number of travelers on each edge and at each node. For one traveler, that's the chance that the journey uses each. |
+| `strategy.loads([(origin, travelers), …])` | The same spread, with `by_line` too. For each line by name, that has `on` and `off` for each stop, and `riding` for each stretch. |
+| `network.assign([(origin, destination, travelers), …])` | Sends each row by its own destination's best strategy. It gives their summed `loads`, the totals `waiting_minutes`, `riding_minutes`, `walking_minutes` and `boardings`, and the `unserved` rows. |
 
 A `Fraction` prints as `111/4`, and has `to_float()`, `to_fixed(places)`, `compare`, `add`, `mul`,
 `inverse`, `numerator` and `denominator`.
 
-These calls fail on a negative time or count, a period that isn't positive, a name that no edge has,
-an id that no edge has, and travelers who have no way to the destination. A strategy only knows the
-network as it was when `strategy_to` was called, so it also refuses a node or an edge that was added
-afterward. Asking for a value that can't exist panics instead: a negative `Fraction`, a denominator of
-zero, the `inverse` of zero, or a negative number of places in `to_fixed`.
+These calls fail on a negative time or count, a period that isn't positive, a name that no edge or
+line has as a node, an id that no edge has, and, except in a table, travelers who have no way to the
+destination. A line is also refused if another has its name, it has fewer than two stops, a ride time
+is missing or extra, or a stop repeats. A table's failure gives the row, counted from 0, and what's
+wrong with it. A strategy only knows the network as it was when `strategy_to` was called, so it
+takes no line that was added afterward, and refuses such a node or edge.
+
+Asking for a value that can't exist panics instead: a negative `Fraction`, a denominator of zero, the
+`inverse` of zero, or a negative number of places in `to_fixed`.
 
 ## The model
 - Services arrive at random, so one that comes every 10 minutes is a wait of 10 minutes on average,
   and not 5.
-- Each service edge has its own wait. For a line that travelers can stay aboard, give it a node of
-  its own at each stop. Board by a service that takes no time, and ride and get off by walks.
+- Each service edge has its own wait. A traveler waits for a line in the same way, together with the
+  stop's other lines and services, and then stays aboard with no further wait. Riding through a stop
+  doesn't add to that node's count.
 - A traveler either walks at once or waits for services. A walk that ties with waiting is taken,
   and of several equal walks, the first that was added. A service that ties with waiting for the
   others is accepted. But a tie over an edge that takes no time may be passed over, so that nobody
-  goes in circles. A traveler who waits is still told to board a line if its ride takes time and
-  ties, though the boarding itself takes none.
+  goes in circles. A traveler who waits is still told to take a service of no time that ties, if
+  it leads on by a walk that takes time.
+- A line that ties with waiting for the others is accepted, and staying aboard wins a tie with
+  getting off. Either tie may be passed over if the ride to the next stop takes no time.
+- In a table, taking a service edge is one boarding, and its time is riding. Pairs may repeat.
+  Travelers who start at their destination count at that node and nowhere else. Rows with no way to
+  their destination load nothing, and are unserved, in the table's order, unless they have no
+  travelers.
 
 ## Speed
 A strategy for a city of 10,000 stops (50,000 nodes and 158,000 edges) takes about 0.4 s, and for
@@ -68,46 +116,67 @@ one 16 times as large, 7 s. Exact fractions grow with the number of waits along 
 how much the frequencies differ. A grid of 22,500 nodes, with a wait at each and every period chosen
 to the second, takes 16 s. Rounding periods to whole minutes keeps the fractions shorter.
 
+A table takes one search for each destination that has travelers. With 400 stops, 100 lines and a
+row for every pair, that's about 4 s, or as long as a strategy and a spread for each destination.
+Its sums are longer fractions than any one spread's. If every period is chosen to the second and
+the lines cross at random, they run to tens of thousands of digits, and it takes over twice as long.
+
 ## What's proved
 **Checked on every call.** The search isn't proved to find the best strategy. Instead `strategy_to`
-checks its answer, and would panic rather than return a wrong one.
+and `assign` check each of its answers, and would panic rather than use a wrong one.
 
-**Proved of every strategy that it returns,** and so of what `choices`, `chance`, `wait_minutes` and
-`expected_minutes` say:
-1. Taking any of a node's choices beats or ties waiting for the other services there, whichever of
-   them one would wait for.
-2. Every node from which walks and running services lead to the destination has an expected time.
-   The chances add up to exactly one at each node that has one, except the destination. Elsewhere
-   they're all zero. `choices` lists just the edges whose chance isn't zero, in order, each with
-   that chance and the name of the node where it ends.
-3. Adding a service or a walk never makes an expected time worse, or cuts a node off.
-4. A node's expected time is its wait plus the average time by its choices. Those are one walk with
-   no wait, or services that each have a chance of their frequency times the wait. No other way of
-   choosing edges without circles is quicker, or arrives from a node that's said to be cut off.
-5. A traveler who has an expected time and follows the choices is never at the same node twice, and
-   only runs out of choices at the destination.
-6. In `spread`, the count at the destination is exactly the number who set out. Every node counts
-   just those who start there or come in, and except at the destination they all leave, by the
-   strategy's chances.
+**Proved of every strategy,** and so of what `advice`, `choices`, `chance`, `wait_minutes` and
+`expected_minutes` say. A line's time is the sum of its ride times up to the stop in the advice.
+1. Taking any edge or line in a node's advice beats or ties waiting for the other services and lines
+   there, whichever of them one would wait for.
+2. Every node from which walks, running services and running lines lead to the destination has an
+   expected time. The chances over edges and lines add up to exactly one at each node that has one,
+   except the destination. Elsewhere they're all zero. `advice` lists just the edges and lines whose
+   chance isn't zero, and `choices` just those edges, in order, each with that chance and the name
+   of the node where it ends or where to get off.
+3. Adding a service, a walk or a line never makes an expected time worse, or cuts a node off.
+4. A node's expected time is its wait plus the average time by its advice. That's one walk with no
+   wait, or services and lines that each have a chance of their frequency times the wait. No other
+   way of choosing edges, lines and stops to get off at, without circles, is quicker, or arrives
+   from a node that's said to be cut off.
+5. A traveler who has an expected time and follows the advice is never at the same node twice, not
+   counting stops that they ride through, and only runs out of advice at the destination.
+6. In `spread` and `loads`, the count at the destination is exactly the number who set out. Every
+   node counts just those who start there, come in by an edge or get off a line, and except at the
+   destination they all leave, by the strategy's chances.
 
-The claims on each call, including rule 6, are in hyperpath.stet. Rules 1 to 5 are in proved.stet,
-and the proof that no other way is quicker is in core/optimality.stet.
+**Proved of lines' loads and of tables:**
+
+7. In `loads` and `assign`, a line's load leaving a stop is its load arriving, less those who get
+   off, plus those who get on. It starts and ends empty.
+8. A table's unserved rows are just those that have travelers and no expected time, in order. Every
+   node counts just the served travelers who start there or come in, and they all leave but for the
+   number who are bound for it. Waiting, riding and walking add up to exactly the served travelers'
+   expected times.
+
+The claims on each call, including rules 6 to 8, are in hyperpath.stet, lines.stet and trips.stet.
+Rules 1 to 5 are in proved.stet, and the proof that no other way is quicker is in
+core/optimality.stet.
 
 **Also proved:**
-- Each call fails in exactly the cases that are listed above. An edge is stored as it was given, and
-  a refused edge changes nothing.
-- `expected_minutes`, `wait_minutes`, `choices` and `chance` never panic, whatever name or number
-  they're given.
+- Each call fails in exactly the cases that are listed above. An edge or a line is stored as it was
+  given, and a refused one changes nothing. A line adds no edge id, and no name but its stops.
+- `expected_minutes`, `wait_minutes`, `advice`, `choices` and `chance` never panic, whatever name or
+  number they're given.
 - Adding, multiplying, inverting and comparing fractions is exact, given the claims of Stet's `big`.
 - The search always ends, and no index or division in the package's own code can panic. That leaves
   the check above, and a few checks on the answers of `big`, whose `gcd` is only tested.
 
 **Only tested:**
-- That the search always passes the check, so that `strategy_to` doesn't panic. Networks of up to 24
+- That the search always passes the check, so that neither call panics. Networks of up to 24
   nodes are compared with a model that tries the sets of services one by one. Their times and
   frequencies range from round ones to the extremes that a call accepts, and some are made to tie or
-  to miss by a microsecond. Larger ones, of up to 50,000 nodes, only have to pass the check.
+  to miss by a microsecond. Those with lines have up to 9 nodes and 6 lines. Larger ones, of up
+  to 50,000 nodes, only have to pass the check.
 - How ties are broken.
+- That a line's `off` figures are at the stops that the advice names, that each figure of a table is
+  the sum of its rows' spreads, how its minutes divide into waiting, riding and walking, and its
+  boardings.
 - Which failure a call gives and its message, and what `once_every` and `per_hour` make.
 - That fractions are in lowest terms, so that `==` compares their values, and that they print and
   round correctly.
