@@ -90,9 +90,6 @@ fn find_repeat(stops: [Str]) -> Text? {
   var seen = Set<Text>()
   for at, stop in stops {
     invariant every name: Text { seen.has(name) == stops[..at].has(name) }
-    invariant every j in 0..at {
-      every i in 0..j { stops[i] != stops[j] }
-    }
 
     if seen.has(stop) { return stop }
     seen.add(stop)

@@ -60,7 +60,6 @@ pub fn a_node_with_a_route_has_a_time(network: Network, destination: Str, route:
         if not (on < off < line.stops.size) or network.nodes.get(here) != line.stops[off] { break }
         if line.frequency.is_zero() { break }
         proof riding.no_exit_is_quicker(network.graph, strategy.plan, line, on, off)
-        prove meaning.is_no_shortcut(strategy.plan, network.graph.edges[line.first_edge + on])
         here = network.names[line.stops[on]] else return false
       }
     }
@@ -324,8 +323,6 @@ pub fn a_choice_beats_or_ties_waiting(
   spec ids = meaning.accepted_at(graph.edges, strategy.plan, node, graph.edges.size)
   spec var is_quick = true
   for i, choice in choices {
-    invariant is_quick
-
     proof is_like_its_edge(strategy, node, choice, ids[i])
     onward = strategy.expected_minutes(choice.to) else return proof_only(false)
     spec by_taking = minutes_of(strategy.network, node, choice).plus(onward.value())
@@ -434,7 +431,6 @@ pub fn a_row_goes_by_its_own_strategy(
   spec served = whole(if minutes is none { 0 } else { count })
   spec time = if minutes is some(each) { each.value() } else { whole(0) }
   proof algebra.zero_and_one(time)
-  proof algebra.commute(time, whole(0))
   proof_only(
     network.is_unserved(row) == (count > 0 and minutes is none)
       and network.trip_of(row) is some(trip)

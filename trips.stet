@@ -59,8 +59,6 @@ pub fn Network.assign(self, rows: [(Str, Str, Int)]) -> Assignment fails BadTrip
   assignment.Outcome { flow: counted, waiting, is_unserved } = assignment.assign(@graph, trips)
   var unserved = List<(Text, Text, Int)>()
   for row, (origin, destination, count) in rows {
-    invariant unserved == rows[..row].filter(other => @is_unserved(other))
-
     if is_unserved[row] { unserved.push((origin, destination, count)) }
   }
 

@@ -34,8 +34,8 @@ pub fn assign(graph: Graph, trips: [Trip]) -> Outcome {
   var waiting = Fraction(0), is_unserved = List.filled(trips.size, false)
   proof start(graph, trips, total)
   for destination, rows in by_destination(graph, trips) {
+    // The trips to the earlier destinations are counted or marked, and no others.
     invariant accounts_for(graph, trips, destination, total, waiting.value())
-    invariant is_unserved.size == trips.size
     invariant every row, trip in trips {
       is_unserved[row] == (trip.destination < destination and tally.is_unserved(graph, trip))
     }
@@ -47,7 +47,6 @@ pub fn assign(graph: Graph, trips: [Trip]) -> Outcome {
 
     plan = search.confirmed_plan(graph, destination) else panic("the search finds the best plan")
     for at, row in rows {
-      invariant is_unserved.size == trips.size
       invariant every other, trip in trips {
         is_unserved[other]
           == ((trip.destination < destination or rows[..at].has(other))
@@ -104,6 +103,7 @@ fn place(graph: Graph, plan: Plan, trips: [Trip], rows: [Size]) -> List<Fraction
   var starting = List.filled(graph.node_count, Fraction(0))
   proof place_nobody(graph, plan, trips, rows, starting)
   for at, row in rows {
+    // `starting` has just the rows so far, and `place_row` extends that by one.
     invariant is_placed(graph, plan, trips, rows, at, starting)
 
     Trip { origin, travelers, .. } = trips[row]
@@ -141,12 +141,6 @@ fn add_each(edit totals: List<Fraction>, counts: [Fraction]) {
   claim is_sum(totals, old totals, counts)
 
   for i, count in counts {
-    invariant totals.size == counts.size
-    invariant every other, each in totals {
-      earlier = (old totals)[other].value()
-      each.value() == if other < i { earlier.plus(counts[other].value()) } else { earlier }
-    }
-
     proof algebra.zero_and_one(totals[i].value())
     if not count.is_zero() { totals[i] = totals[i].add(count) }
   }

@@ -40,12 +40,7 @@ pub fn Line.add_to(self, edit graph: Graph) {
   claim graph.node_count == @first_node + @rides.size
   claim graph.edges.size == @first_edge + 3 * @rides.size - 1
 
-  for i in 0..@rides.size {
-    invariant graph.node_count == @first_node + i and graph.edges == (old graph).edges
-
-    _ = graph.add_node()
-  }
-
+  for _ in @rides { _ = graph.add_node() }
   for i, minutes in @rides {
     invariant @is_partly_in(graph, old graph) and graph.edges.size == @getting_on(i)
 

@@ -64,9 +64,7 @@ pub proof fn no_exit_is_quicker(graph: Graph, plan: Plan, line: Line, stretch: I
   if off > stretch + 1 { no_exit_is_quicker(graph, plan, line, stretch + 1, off) }
   edge =
     graph.edges[stretch + if off > stretch + 1 { line.staying_on(0) } else { line.getting_off(0) }]
-  prove edge.from == node and edge.mode is :walk and reaches(plan, edge.to)
   onward = minutes_aboard(line, plan, stretch + 1, off)
-  prove minutes_by(plan, edge).at_most(onward)
   algebra.order_is_transitive(minutes_from(plan, node), minutes_by(plan, edge), onward)
   algebra.adding_keeps_order(minutes_from(plan, node), onward, line.rides[stretch].value())
 }

@@ -102,7 +102,6 @@ proof fn add_up_edges(graph: Graph, plan: Plan, taking: [Fraction], count: Int) 
     == moving(graph.edges, taking, count)
       .plus(ahead(graph.edges, plan, taking, :to, 0, graph.node_count, count))
 
-  algebra.zero_and_one(whole(0))
   if count <= 0 { return }
   add_up_edges(graph, plan, taking, count - 1)
   edge = graph.edges[count - 1]
@@ -160,12 +159,9 @@ proof fn one_node(graph: Graph, plan: Plan, starting: [Fraction], flow: Flow, no
   onward = sums_at(graph.edges, plan, :by_chance, node, graph.edges.size).minutes
   ahead_of_entering(graph.edges, plan, flow.edges, node, graph.edges.size)
   ahead_of_leaving(graph, plan, starting, flow, node, graph.edges.size)
-  algebra.zero_and_one(whole(0))
   prove minutes == wait_at(plan, node).plus(onward)
   algebra.distribute(here, wait_at(plan, node), onward)
   algebra.distribute(minutes, value_at(starting, node), entering(graph, flow.edges, node))
-  algebra.commute(minutes, here)
-  algebra.commute(minutes, value_at(starting, node))
 }
 
 proof fn ahead_of_entering(edges: [Edge], plan: Plan, taking: [Fraction], node: Int, count: Int) {
@@ -175,7 +171,6 @@ proof fn ahead_of_entering(edges: [Edge], plan: Plan, taking: [Fraction], node: 
     == minutes_from(plan, node).times(passing(edges, taking, :to, node, node + 1, count))
 
   minutes = minutes_from(plan, node)
-  algebra.zero_and_one(minutes)
   if count <= 0 { return }
   ahead_of_entering(edges, plan, taking, node, count - 1)
   algebra.distribute(
@@ -209,7 +204,6 @@ proof fn ahead_of_leaving(
   algebra.zero_and_one(here)
   if count <= 0 { return }
   ahead_of_leaving(graph, plan, starting, flow, node, count - 1)
-  prove balance.has_its_share(graph, plan, flow, count - 1)
   earlier = sums_at(graph.edges, plan, :by_chance, node, count - 1).minutes
   (chance, minutes) = (chance_of(plan, count - 1), minutes_by(plan, graph.edges[count - 1]))
   algebra.distribute(here, earlier, chance.times(minutes))

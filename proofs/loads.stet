@@ -109,7 +109,6 @@ proof fn line_is_balanced(graph: Graph, line: Line, counted: Flow, load: LineLoa
     prove value_at(load.riding, stop) == on.plus(stay)
     prove value_at(load.riding, stop - 1) == stay.plus(off)
     algebra.regroup_sum(on, stay, off)
-    algebra.commute(on, stay.plus(off))
   }
 }
 
@@ -166,9 +165,7 @@ proof fn nobody_starts_aboard(network: Network, trips: [Trip], counted: Flow, wa
     if name is none {
       no_trip_ends_at(graph, trips, node, trips.size)
       algebra.zero_and_one(balance.entering(graph, counted.edges, node))
-      algebra.commute(balance.entering(graph, counted.edges, node), whole(0))
       algebra.zero_and_one(balance.leaving(graph, counted.edges, node))
-      algebra.commute(balance.leaving(graph, counted.edges, node), whole(0))
     }
   }
 }

@@ -105,12 +105,10 @@ proof fn place_row(
   claim is_placed(graph, plan, trips, rows, at + 1, after)
 
   added = whole(if reaches(plan, trip.origin) { trip.travelers } else { 0 })
-  algebra.zero_and_one(before[trip.origin].value())
   algebra.zero_and_one(whole(0))
   conservation.add_to_total(before, after, trip.origin, added, after.size)
   add_to_promise(plan, before, after, trip.origin, added, after.size)
   algebra.zero_and_one(meaning.minutes_from(plan, trip.origin))
-  algebra.commute(meaning.minutes_from(plan, trip.origin), whole(0))
   prove share(graph, trip, :minutes) == added.times(meaning.minutes_from(plan, trip.origin))
   prove every node, here in after {
     here.value() == over(graph, trips, rows, :setting_out(node), at + 1)
@@ -208,7 +206,6 @@ proof fn start(graph: Graph, trips: [Trip], total: Flow) {
   require every each in total.edges { each.value() == whole(0) }
   claim accounts_for(graph, trips, 0, total, whole(0))
 
-  algebra.zero_and_one(whole(0))
   nobody_moves(graph.edges, total.edges, 0, graph.edges.size)
   split_trips(graph, trips, :minutes, 0, trips.size)
   prove every node in 0..graph.node_count {
@@ -356,7 +353,6 @@ proof fn add_passing(
     == passing(edges, a, end, node, node + 1, count)
       .plus(passing(edges, b, end, node, node + 1, count))
 
-  algebra.zero_and_one(whole(0))
   if count <= 0 { return }
   add_passing(edges, a, b, sum, end, node, count - 1)
   algebra.swap_middle(
@@ -372,7 +368,6 @@ proof fn add_moving(edges: [Edge], a: [Fraction], b: [Fraction], sum: [Fraction]
   decreases count
   claim moving(edges, sum, count) == moving(edges, a, count).plus(moving(edges, b, count))
 
-  algebra.zero_and_one(whole(0))
   if count <= 0 { return }
   add_moving(edges, a, b, sum, count - 1)
   (x, y, minutes) = (a[count - 1].value(), b[count - 1].value(), edges[count - 1].minutes.value())
@@ -397,7 +392,6 @@ proof fn split_trips(graph: Graph, trips: [Trip], measure: Measure, destination:
     == subtotal(graph, trips, measure, destination, count)
       .plus(over(graph, trips, rows, measure, rows.size))
 
-  algebra.zero_and_one(whole(0))
   if count <= 0 { return }
   split_trips(graph, trips, measure, destination, count - 1)
   earlier = rows_to(trips, destination, count - 1)
