@@ -3,9 +3,10 @@
 ## Open questions
 - The ticket on lines has the advice include lines and a spread give their loads, and also says that
   existing programs need no change. A new field in `Choice` or `Spread` would stop a program from
-  compiling if it takes one apart, as in `Spread { by_edge, by_node } = …`. So `choices` and `spread`
-  keep their types, and two new calls, `advice` and `loads`, give the same with the lines as well.
-  Should the old calls take over the new answers, in a version that may break such programs?
+  compiling if it takes one apart, as in `Spread { by_edge, by_node } = …`. So `choices` and
+  `spread` keep their types, and two new calls, `advice` and `loads`, give the same with the lines
+  as well. Should the old calls take over the new answers, in a version that may break such
+  programs?
 
 ## Rules that must always hold
 1. I'm only told to board a service or a line if that beats or ties waiting for the others.

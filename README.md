@@ -4,8 +4,8 @@ Take whichever comes first. Without a timetable, the best plan is often to board
 several acceptable services. Given a network whose services are known only by their frequencies,
 this Stet package works out which ones to accept at each node, by the method of Spiess and Florian.
 It gives expected times, the chance of taking each edge or line, how travelers spread out, and how
-full each line gets. All of them are exact fractions, so a tie is a tie and chances add up to exactly
-one. Counts are averages, so one traveler can be half on each of two services.
+full each line gets. All of them are exact fractions, so a tie is a tie and chances add up to
+exactly one. Counts are averages, so one traveler can be half on each of two services.
 
 ## Using it
 Add it to a program with `stet add PATH/TO/THIS/FOLDER transit/hyperpath`.
@@ -59,8 +59,8 @@ fn main() {
 ```
 
 **A line can't call at a stop twice,** except that one of three or more stops may end where it
-began. Everybody gets off at the last stop even then, so on the ring A, B, C, A, a traveler from C to
-B gets off at A and waits again. Add the way back as a line of its own.
+began. Everybody gets off at the last stop even then, so on the ring A, B, C, A, a traveler from C
+to B gets off at A and waits again. Add the way back as a line of its own.
 
 ### Calls
 | Call | What it does |
@@ -84,13 +84,13 @@ A `Fraction` prints as `111/4`, and has `to_float()`, `to_fixed(places)`, `compa
 
 These calls fail on a negative time or count, a period that isn't positive, a name that no edge or
 line has as a node, an id that no edge has, and, except in a table, travelers who have no way to the
-destination. A line is also refused if another has its name, it has fewer than two stops, a ride time
-is missing or extra, or a stop repeats. A table's failure gives the row, counted from 0, and what's
-wrong with it. A strategy only knows the network as it was when `strategy_to` was called, so it
-takes no line that was added afterward, and refuses such a node or edge.
+destination. A line is also refused if another has its name, it has fewer than two stops, a ride
+time is missing or extra, or a stop repeats. A table's failure gives the row, counted from 0, and
+what's wrong with it. A strategy only knows the network as it was when `strategy_to` was called, so
+it takes no line that was added afterward, and refuses such a node or edge.
 
-Asking for a value that can't exist panics instead: a negative `Fraction`, a denominator of zero, the
-`inverse` of zero, or a negative number of places in `to_fixed`.
+Asking for a value that can't exist panics instead: a negative `Fraction`, a denominator of zero,
+the `inverse` of zero, or a negative number of places in `to_fixed`.
 
 ## The model
 - Services arrive at random, so one that comes every 10 minutes is a wait of 10 minutes on average,
