@@ -7,6 +7,7 @@ must only panic explicitly
 
 part lines, trips, proofs/loads
 
+import big { Nat }
 import ./core/algebra
 import ./core/assignment { Trip }
 import ./core/balance { value_at }
@@ -18,6 +19,7 @@ import ./core/line { Line, has_no_repeats }
 import ./core/meaning
 import ./core/plan { Plan }
 import ./core/ratio { whole }
+import ./core/rounding
 import ./core/search
 import ./core/tally
 import ./core/timing

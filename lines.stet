@@ -116,6 +116,26 @@ fn Network.lay(edit self, take line: Line) {
 // load from each stop to the next. A ring's first stop is its last too, so it's there twice.
 pub data LineLoad { on: List<Fraction>, off: List<Fraction>, riding: List<Fraction> }
 
+// Returns this load in whole travelers. Each figure is rounded to the nearest, and a half goes up.
+// But at a stop that wouldn't then add up, the number on or the number off is rounded the other
+// way.
+pub fn LineLoad.rounded(self) -> LineLoad {
+  require @on.size == @riding.size + 1, @off.size == @riding.size + 1
+
+  var whole_load = LineLoad { on: [], off: [], riding: [] }, arriving = Nat.zero()
+  for stop in 0..@on.size {
+    is_last = stop == @riding.size
+    leaving = if is_last { Nat.zero() } else { rounding.nearest(@riding[stop]) }
+    (on, off) = rounding.on_and_off(@on[stop], @off[stop], arriving, leaving)
+    whole_load.on.push(fraction.of_whole(on))
+    whole_load.off.push(fraction.of_whole(off))
+    if not is_last { whole_load.riding.push(fraction.of_whole(leaving)) }
+    arriving = leaving
+  }
+
+  whole_load
+}
+
 fn load_of(line: Line, counted: Flow) -> LineLoad {
   proved require line.first_node + line.rides.size <= counted.nodes.size
   proved require line.first_edge + 3 * line.rides.size - 1 <= counted.edges.size

@@ -38,6 +38,11 @@ pub fn Fraction.new(numerator: Int, denominator: Int = 1) -> Fraction {
   Fraction { numerator: parts.left, denominator: parts.right }
 }
 
+// This isn't a method, since the package's users would see that.
+pub fn of_whole(take number: Nat) -> Fraction {
+  Fraction { numerator: number, denominator: Nat.from_u64(1) }
+}
+
 pub fn Fraction.is_zero(self) -> Bool {
   claim result == (@value() == whole(0))
 

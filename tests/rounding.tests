@@ -1,0 +1,99 @@
+// Lines' loads in whole travelers.
+import hyperpath { Fraction, LineLoad, Loads, Network, once_every }
+import ./lines { load, red, ring }
+import ./paper
+
+fn describe(line: LineLoad) -> Text { "on {line.on}, off {line.off}, riding {line.riding}" }
+
+fn rounded(loads: Loads, name: Str) -> Text { describe(loads.by_line[name].rounded()) }
+
+// The line Red, beside a service from A to C.
+fn red_and_service(time: Duration, period: Duration) -> Network {
+  var network = red()
+  network.add_service("A", "C", time, once_every(period))
+  network
+}
+
+test "a table's lines are rounded, and keep their exact figures" {
+  loads = paper.with_lines().assign([("A", "B", 120), ("X", "B", 70), ("A", "X", 10)]).loads
+  expect rounded(loads, "1") == "on [60, 0], off [0, 60], riding [60]"
+  expect rounded(loads, "2") == "on [70, 50, 0], off [0, 10, 110], riding [70, 110]"
+  expect rounded(loads, "3") == "on [20, 18, 0], off [0, 0, 38], riding [20, 38]"
+  expect rounded(loads, "4") == "on [92, 0], off [0, 92], riding [92]"
+  expect load(loads, "4") == "on [275/3, 0], off [0, 275/3], riding [275/3]"
+}
+
+test "a spread's line is rounded" {
+  loads = red_and_service(12m, 20m).strategy_to("C").loads([("A", 10)])
+  expect load(loads, "Red") == "on [20/3, 0, 0], off [0, 0, 20/3], riding [20/3, 20/3]"
+  expect rounded(loads, "Red") == "on [7, 0, 0], off [0, 0, 7], riding [7, 7]"
+}
+
+test "travelers who get on and off at several stops are rounded" {
+  loads = red_and_service(12m, 20m).assign([("A", "C", 2), ("A", "B", 3), ("B", "C", 4)]).loads
+  expect loads.by_line["Red"].riding == [Fraction(13, 3), Fraction(16, 3)]
+  expect rounded(loads, "Red") == "on [4, 4, 0], off [0, 3, 5], riding [4, 5]"
+}
+
+test "half a traveler is rounded up" {
+  loads = red_and_service(10m, 10m).assign([("A", "C", 5)]).loads
+  expect loads.by_line["Red"].riding == [Fraction(5, 2), Fraction(5, 2)]
+  expect rounded(loads, "Red") == "on [3, 0, 0], off [0, 0, 3], riding [3, 3]"
+}
+
+test "next to nobody is rounded to the same zeros as nobody" {
+  network = red_and_service(10m, 1m)
+  loads = network.assign([("A", "C", 1)]).loads
+  expect loads.by_line["Red"].riding == [Fraction(1, 11), Fraction(1, 11)]
+  expect rounded(loads, "Red") == "on [0, 0, 0], off [0, 0, 0], riding [0, 0]"
+  expect rounded(network.assign([]).loads, "Red") == rounded(loads, "Red")
+}
+
+test "a count past the largest Int is rounded, and prints in full" {
+  row = ("A", "C", 9223372036854775807)
+  loads = red_and_service(12m, 20m).assign([row, row]).loads
+  all = "12297829382473034409"
+  expect rounded(loads, "Red") == "on [{all}, 0, 0], off [0, 0, {all}], riding [{all}, {all}]"
+}
+
+test "a ring's whole figures stay as they are" {
+  loads = ring().assign([("C", "B", 6)]).loads
+  expect rounded(loads, "Ring") == "on [6, 0, 6, 0], off [0, 6, 0, 6], riding [6, 0, 6]"
+  expect loads.by_line["Ring"].rounded() == loads.by_line["Ring"]
+}
+
+test "no traveler is made up where two halves get on" {
+  var network = red_and_service(10m, 10m)
+  network.add_service("B", "C", 5m, once_every(10m))
+  loads = network.assign([("A", "C", 5), ("B", "C", 5)]).loads
+  expect load(loads, "Red") == "on [5/2, 5/2, 0], off [0, 0, 5], riding [5/2, 5]"
+  expect rounded(loads, "Red") == "on [3, 2, 0], off [0, 0, 5], riding [3, 5]"
+}
+
+// Rounds a line of three stops, given the tenths of a traveler who arrive at the middle one, and
+// who get on and off there.
+fn in_tenths(arriving: Int, on: Int, off: Int) -> Text {
+  leaving = arriving + on - off
+  exact = LineLoad {
+    on: [arriving, on, 0].map(tenths => Fraction(tenths, 10)),
+    off: [0, off, leaving].map(tenths => Fraction(tenths, 10)),
+    riding: [arriving, leaving].map(tenths => Fraction(tenths, 10)),
+  }
+
+  describe(exact.rounded())
+}
+
+test "a stop that wouldn't add up is mended by the figure that's then less wrong" {
+  // With the nearest figures, one more would leave than the stop accounts for.
+  expect in_tenths(54, on: 24, off: 19) == "on [5, 3, 0], off [0, 2, 6], riding [5, 6]"
+  expect in_tenths(54, on: 21, off: 16) == "on [5, 2, 0], off [0, 1, 6], riding [5, 6]"
+
+  // With the nearest figures, one fewer would.
+  expect in_tenths(56, on: 19, off: 24) == "on [6, 2, 0], off [0, 3, 5], riding [6, 5]"
+  expect in_tenths(56, on: 16, off: 21) == "on [6, 1, 0], off [0, 2, 5], riding [6, 5]"
+}
+
+test "if either figure would mend a stop equally well, one goes up" {
+  expect in_tenths(54, on: 23, off: 17) == "on [5, 3, 0], off [0, 2, 6], riding [5, 6]"
+  expect in_tenths(56, on: 17, off: 23) == "on [6, 2, 0], off [0, 3, 5], riding [6, 5]"
+}
