@@ -1,10 +1,11 @@
 // Runs networks of a real size, and ones that make the fractions as long as they can get. Each has
 // to bring every traveler to the destination. It prints how long each took.
-import hyperpath { Fraction, Frequency, Network, once_every, per_hour }
+import hyperpath { Fraction, Frequency, Loads, Network, once_every, per_hour }
 import random
 
 data TravelersLost { arrived: Text }
 data WrongTotal { minutes: Text }
+data UnbalancedLine { name: Text }
 
 fn main() {
   run("city", city(100), "50,50", grid_names(100))
@@ -55,6 +56,24 @@ fn run_table(size: Size) {
   if spent != promised { fail WrongTotal { minutes: spent.to_fixed(9) } }
   Console.print("town: {names.size} stops, {answer.loads.by_line.size} lines, {rows.size} rows")
   Console.print("  table in {assigned - start}, one by one in {Clock.monotonic() - assigned}")
+  round_lines(answer.loads)
+}
+
+// As many whole travelers have to get off each line as got on.
+fn round_lines(loads: Loads) {
+  start = Clock.monotonic()
+  for name, line in loads.by_line {
+    sheet = line.rounded()
+    if total(sheet.on) != total(sheet.off) { fail UnbalancedLine { name } }
+  }
+
+  Console.print("  rounded in {Clock.monotonic() - start}")
+}
+
+fn total(figures: [Fraction]) -> Fraction {
+  var sum = Fraction(0)
+  for figure in figures { sum = sum.add(figure) }
+  sum
 }
 
 // Every street has a line in each direction, and half of those that run across have an express

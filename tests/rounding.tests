@@ -1,7 +1,11 @@
 // Lines' loads in whole travelers.
 import hyperpath { Fraction, LineLoad, Loads, Network, once_every }
+import random
+import /core/fraction { of_whole }
+import ./line_rules { with_ties }
 import ./lines { load, red, ring }
 import ./paper
+import ./samples { Numbers, Sample, town }
 
 fn describe(line: LineLoad) -> Text { "on {line.on}, off {line.off}, riding {line.riding}" }
 
@@ -96,4 +100,81 @@ test "a stop that wouldn't add up is mended by the figure that's then less wrong
 test "if either figure would mend a stop equally well, one goes up" {
   expect in_tenths(54, on: 23, off: 17) == "on [5, 3, 0], off [0, 2, 6], riding [5, 6]"
   expect in_tenths(56, on: 17, off: 23) == "on [6, 2, 0], off [0, 3, 5], riding [6, 5]"
+}
+
+test "a load that a caller made up, and that doesn't balance, is still within one" {
+  made_up = LineLoad {
+    on: [Fraction(9, 4), Fraction(0)],
+    off: [Fraction(0), Fraction(30)],
+    riding: [Fraction(15, 2)],
+  }
+
+  expect describe(made_up.rounded()) == "on [3, 0], off [0, 30], riding [8]"
+}
+
+test "every mix of twelfths of a traveler at a stop is rounded by the rules" {
+  twelfths = List.filled_by(49, count => Fraction(count, 12))
+  for staying in 0..12 {
+    for on in 0..24 {
+      for off in 0..24 {
+        (arriving, leaving) = (twelfths[staying + off], twelfths[staying + on])
+        expect_rules(LineLoad {
+          on: [arriving, twelfths[on], twelfths[0]],
+          off: [twelfths[0], twelfths[off], leaving],
+          riding: [arriving, leaving],
+        })
+      }
+    }
+  }
+}
+
+test "the lines of generated tables are rounded by the rules" (numbers: Numbers, seed: u32) {
+  expect_rules_of_table(town(numbers, seed), seed)
+  expect_rules_of_table(with_ties(seed), seed)
+}
+
+fn expect_rules_of_table(sample: Sample, seed: Int) {
+  names = List.filled_by(sample.node_count, node => "{node}")
+  var rng = random.new(seed), rows = List<(Str, Str, Int)>()
+  most = if rng.chance(0.5) { 5 } else { Int.max_value() }
+  for from in names {
+    for to in names { rows.push((from, to, rng.below(most))) }
+  }
+
+  for _, line in sample.network().assign(rows).loads.by_line { expect_rules(line) }
+}
+
+fn nearest(exact: Fraction) -> Fraction {
+  half_more = exact.add(Fraction(1, 2))
+  division = half_more.numerator.div_rem(half_more.denominator) else panic("divided by zero")
+  of_whole(division.quotient)
+}
+
+fn is_whole_and_near(figure: Fraction, exact: Fraction) -> Bool {
+  "{figure}".bytes.all(byte => byte.is_digit())
+    and figure.compare(exact.add(Fraction(1))) < 0
+    and exact.compare(figure.add(Fraction(1))) < 0
+}
+
+fn expect_rules(exact: LineLoad) {
+  sheet = exact.rounded()
+  expect sheet.riding == exact.riding.map(nearest)
+  expect sheet.on.size == exact.on.size and sheet.off.size == exact.off.size
+  expect sheet.rounded() == sheet
+
+  aboard = [Fraction(0)] + sheet.riding + [Fraction(0)]
+  for stop in 0..exact.on.size {
+    (arriving, leaving) = (aboard[stop], aboard[stop + 1])
+    (on, off) = (sheet.on[stop], sheet.off[stop])
+    expect is_whole_and_near(on, exact.on[stop]) and is_whole_and_near(off, exact.off[stop])
+    expect leaving.add(off) == arriving.add(on)
+    expect off.compare(arriving) <= 0
+
+    (nearest_on, nearest_off) = (nearest(exact.on[stop]), nearest(exact.off[stop]))
+    if leaving.add(nearest_off) == arriving.add(nearest_on) {
+      expect on == nearest_on and off == nearest_off
+    } else {
+      expect on == nearest_on or off == nearest_off
+    }
+  }
 }
