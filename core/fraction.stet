@@ -41,9 +41,7 @@ pub fn Fraction.new(numerator: Int, denominator: Int = 1) -> Fraction {
 // This isn't a method, since the package's users would see that.
 pub fn of_whole(take number: Nat) -> Fraction {
   claim result.numerator == old number and result.denominator.value() == 1
-  claim result.value() == whole((old number).value()) by {
-    is_made_of(result, result.numerator.value(), 1)
-  }
+  claim result.value() == whole((old number).value())
 
   Fraction { numerator: number, denominator: Nat.from_u64(1) }
 }

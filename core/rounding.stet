@@ -54,7 +54,6 @@ fn round(exact: Fraction, way: Round) -> Nat {
 
   rounded = exact.numerator.to_integer().div_rounded(exact.denominator.to_integer(), way)
     else panic("a denominator isn't zero")
-  prove rounded.value() == rounded.magnitude.value()
   proof rescale(rounded.value(), value, exact.numerator.value(), exact.denominator.value())
   proof beside_the_nearest(rounded.value(), value)
   rounded.magnitude

@@ -199,8 +199,6 @@ proof fn whole_counts_balance(sheet: LineLoad, exact: LineLoad) {
     count_is_value(sheet.riding, exact.riding, stop - 1)
     count_is_value(sheet.on, exact.on, stop)
     count_is_value(sheet.off, exact.off, stop)
-    algebra.add_wholes(count_in(sheet.riding, stop), count_in(sheet.off, stop))
-    algebra.add_wholes(count_in(sheet.riding, stop - 1), count_in(sheet.on, stop))
   }
 
   count_is_value(sheet.off, exact.off, 0)
@@ -211,6 +209,4 @@ proof fn count_is_value(figures: [Fraction], exact: [Fraction], at: Int) {
   require are_whole_and_near(figures, exact)
   claim value_at(figures, at) == whole(count_in(figures, at))
   claim if value_at(exact, at) == whole(0) { count_in(figures, at) == 0 }
-
-  ratio.same_value(value_at(figures, at), whole(count_in(figures, at)), count_in(figures, at), 1)
 }

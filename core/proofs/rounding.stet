@@ -13,8 +13,6 @@ proof fn rescale(number: Int, exact: Ratio, top: Int, bottom: Int) {
 
   over = excess(number, exact)
   prove over * bottom == error * exact.bottom
-  same_share(over, exact.bottom, error, bottom)
-  prove (number == nearest_to(exact)) == (-exact.bottom < 2 * over <= exact.bottom)
 }
 
 proof fn same_share(a: Int, b: Int, c: Int, d: Int) {
@@ -43,8 +41,6 @@ pub proof fn the_change_is_near(arriving: Ratio, leaving: Ratio, on: Ratio, off:
   (a, b, c, d) = (leaving.top, leaving.bottom, arriving.top, arriving.bottom)
   (e, f, g, h) = (on.top, on.bottom, off.top, off.bottom)
   change = nearest_to(leaving) - nearest_to(arriving)
-  ratio.sum_of_quotients(leaving, a, b, off, g, h)
-  ratio.sum_of_quotients(arriving, c, d, on, e, f)
   prove (a * h + g * b) * (d * f) == (c * f + e * d) * (b * h) by {
     ratio.order_of_quotients(
       leaving.plus(off),
@@ -64,8 +60,6 @@ pub proof fn the_change_is_near(arriving: Ratio, leaving: Ratio, on: Ratio, off:
     )
   }
 
-  rescale(nearest_to(leaving), leaving, a * d, b * d)
-  rescale(nearest_to(arriving), arriving, c * b, b * d)
   same_share(change * (b * d) - (a * d - c * b), b * d, change * (f * h) - (e * h - g * f), f * h)
 }
 
@@ -89,9 +83,5 @@ proof fn one_figure_mends_it(on: Ratio, off: Ratio, change: Int) {
 
   (a, b, c, d) = (on.top, on.bottom, off.top, off.bottom)
   sum = nearest_to(on) + nearest_to(off)
-  rescale(nearest_to(on), on, a * d, b * d)
-  rescale(nearest_to(off), off, c * b, b * d)
-  ratio.sum_of_quotients(on, a, b, off, c, d)
   ratio.order_of_quotients(whole(sum), sum, 1, on.plus(off), a * d + c * b, b * d)
-  prove if is_near_difference(change, on, off) { -2 * (b * d) < missing * (b * d) < 2 * (b * d) }
 }
