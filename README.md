@@ -62,6 +62,33 @@ fn main() {
 began. Everybody gets off at the last stop even then, so on the ring A, B, C, A, a traveler from C
 to B gets off at A and waits again. Add the way back as a line of its own.
 
+### A line's load in whole travelers
+```stet
+import transit/hyperpath { Network, once_every }
+
+fn main() {
+  var network = Network.new()
+  network.add_line("Red", ["A", "B", "C"], [5m, 5m], once_every(10m))
+  network.add_service("A", "C", 12m, once_every(20m))
+
+  exact = network.assign([("A", "C", 2), ("A", "B", 3), ("B", "C", 4)]).loads.by_line["Red"]
+  sheet = exact.rounded()
+  Console.print("{sheet.on} {sheet.off} {sheet.riding}")  // [4, 4, 0] [0, 3, 5] [4, 5]
+  Console.print("{exact.riding}")  // [13/3, 16/3]
+}
+```
+
+`rounded` takes a line's load from `loads` or `assign`, and returns one of the same shape whose
+fractions are all whole, however large. Each figure goes to the nearest whole number, and a half
+goes up.
+
+**The one exception keeps the sheet adding up.** If 5/2 get on at A, 5/2 get on at B and all 5 get
+off at C, the nearest figures would have 6 get on and 5 get off. So at a stop where the nearest
+figures wouldn't add up, either the number on or the number off is rounded the other way, and here 3
+get on at A and 2 at B. If either would do, it's the one that ends up closer to its exact figure, or
+at a tie, the one that goes up. The load on a stretch is always the nearest, a whole figure never
+changes, and every figure is less than one traveler from the exact one.
+
 ### Calls
 | Call | What it does |
 |-|-|
@@ -78,6 +105,7 @@ to B gets off at A and waits again. Add the way back as a line of its own.
 | `strategy.spread([(origin, travelers), …])` | The expected number of travelers on each edge and at each node. For one traveler, that's the chance that the journey uses each. |
 | `strategy.loads([(origin, travelers), …])` | The same spread, with `by_line` too. For each line by name, that has `on` and `off` for each stop, and `riding` for each stretch. |
 | `network.assign([(origin, destination, travelers), …])` | Sends each row by its own destination's best strategy. It gives their summed `loads`, the totals `waiting_minutes`, `riding_minutes`, `walking_minutes` and `boardings`, and the `unserved` rows. |
+| `load.rounded()` | One of the loads in `by_line`, in whole travelers. |
 
 A `Fraction` prints as `111/4`, and has `to_float()`, `to_fixed(places)`, `compare`, `add`, `mul`,
 `inverse`, `numerator` and `denominator`.
@@ -90,7 +118,8 @@ what's wrong with it. A strategy only knows the network as it was when `strategy
 it takes no line that was added afterward, and refuses such a node or edge.
 
 Asking for a value that can't exist panics instead: a negative `Fraction`, a denominator of zero,
-the `inverse` of zero, or a negative number of places in `to_fixed`.
+the `inverse` of zero, a negative number of places in `to_fixed`, or `rounded` of a `LineLoad` that
+you built yourself, whose `on` and `off` aren't each one longer than its `riding`.
 
 ## The model
 - Services arrive at random, so one that comes every 10 minutes is a wait of 10 minutes on average,
@@ -153,8 +182,11 @@ and `assign` check each of its answers, and would panic rather than use a wrong 
    node counts just the served travelers who start there or come in, and they all leave but for the
    number who are bound for it. Waiting, riding and walking add up to exactly the served travelers'
    expected times.
+9. Every figure from `rounded` is whole, and less than one traveler from the exact one in its place.
+   Rule 7 holds of those figures too. Each stretch's load is the nearest, with a half going up. So
+   are both figures of a stop where the nearest ones add up, and one of them at any other stop.
 
-The claims on each call, including rules 6 to 8, are in hyperpath.stet, lines.stet and trips.stet.
+The claims on each call, including rules 6 to 9, are in hyperpath.stet, lines.stet and trips.stet.
 Rules 1 to 5 are in proved.stet, and the proof that no other way is quicker is in
 core/optimality.stet.
 
@@ -177,6 +209,8 @@ core/optimality.stet.
 - That a line's `off` figures are at the stops that the advice names, that each figure of a table is
   the sum of its rows' spreads, how its minutes divide into waiting, riding and walking, and its
   boardings.
+- Which of a stop's two figures `rounded` moves, and that it never has more get off than were
+  aboard.
 - Which failure a call gives and its message, and what `once_every` and `per_hour` make.
 - That fractions are in lowest terms, so that `==` compares their values, and that they print and
-  round correctly.
+  round to floats and decimals correctly.
