@@ -152,22 +152,22 @@ the lines cross at random, they run to tens of thousands of digits, and it takes
 
 ## What's proved
 **Checked on every call.** The search isn't proved to find the best strategy. Instead `strategy_to`
-and `assign` check each of its answers, and would panic rather than use a wrong one.
+and `assign` check each of its answers, and would panic rather than use a wrong one. The rules below
+are proved of every answer that passes.
 
-**Proved of every strategy,** and so of what `advice`, `choices`, `chance`, `wait_minutes` and
-`expected_minutes` say. A line's time is the sum of its ride times up to the stop in the advice.
+**Proved of every strategy,** as told by `advice`, `chance`, `wait_minutes` and `expected_minutes`.
+A line's time is the sum of its ride times up to the stop in the advice. `choices` is proved to be
+the advice without its lines, so where there are lines, it isn't enough to travel by.
 1. Taking any edge or line in a node's advice beats or ties waiting for the other services and lines
    there, whichever of them one would wait for.
-2. Every node from which walks, running services and running lines lead to the destination has an
-   expected time. The chances over edges and lines add up to exactly one at each node that has one,
-   except the destination. Elsewhere they're all zero. `advice` lists just the edges and lines whose
-   chance isn't zero, and `choices` just those edges, in order, each with that chance and the name
-   of the node where it ends or where to get off.
+2. Every node with a way to the destination has an expected time, and its chances add up to exactly
+   one. At the destination, and where there's no way to it, they're all zero. `advice` lists just
+   the edges and lines that have a chance, in order, each with that chance and where it leads or
+   where to get off.
 3. Adding a service, a walk or a line never makes an expected time worse, or cuts a node off.
-4. A node's expected time is its wait plus the average time by its advice. That's one walk with no
-   wait, or services and lines that each have a chance of their frequency times the wait. No other
-   way of choosing edges, lines and stops to get off at, without circles, is quicker, or arrives
-   from a node that's said to be cut off.
+4. A node's expected time is its wait plus the average time by its advice. The advice is either one
+   walk with no wait, or services and lines, each with a chance of its frequency times the wait. No
+   other choice of edges, lines and stops to get off at, without circles, is quicker.
 5. A traveler who has an expected time and follows the advice is never at the same node twice, not
    counting stops that they ride through, and only runs out of advice at the destination.
 6. In `spread` and `loads`, the count at the destination is exactly the number who set out. Every
@@ -178,13 +178,13 @@ and `assign` check each of its answers, and would panic rather than use a wrong 
 
 7. In `loads` and `assign`, a line's load leaving a stop is its load arriving, less those who get
    off, plus those who get on. It starts and ends empty.
-8. A table's unserved rows are just those that have travelers and no expected time, in order. Every
-   node counts just the served travelers who start there or come in, and they all leave but for the
-   number who are bound for it. Waiting, riding and walking add up to exactly the served travelers'
-   expected times.
-9. Every figure from `rounded` is whole, and less than one traveler from the exact one in its place.
-   Rule 7 holds of those figures too. Each stretch's load is the nearest, with a half going up. So
-   are both figures of a stop where the nearest ones add up, and one of them at any other stop.
+8. A table's unserved rows are just those that have travelers and no expected time, in order. Of the
+   other travelers, none is lost or made up at any node, and as many end there as are bound for it.
+   Waiting, riding and walking add up to exactly their expected times. Which edges and lines they're
+   counted on is only tested.
+9. Every figure from `rounded` is whole, and less than one traveler from the exact one. A load that
+   met rule 7 still does. Every figure is the nearest, with a half going up, except at a stop that
+   wouldn't then add up, where the number on or the number off may be rounded the other way.
 
 The claims on each call, including rules 6 to 9, are in hyperpath.stet, lines.stet and trips.stet.
 Rules 1 to 5 are in proved.stet, and the proof that no other way is quicker is in
@@ -206,9 +206,9 @@ core/optimality.stet.
   to miss by a microsecond. Those with lines have up to 9 nodes and 6 lines. Larger ones, of up
   to 50,000 nodes, only have to pass the check.
 - How ties are broken.
-- That a line's `off` figures are at the stops that the advice names, that each figure of a table is
-  the sum of its rows' spreads, how its minutes divide into waiting, riding and walking, and its
-  boardings.
+- That the travelers in a line's load get off at the stops that their advice names.
+- That a table's loads are the sum of its rows' spreads, how its minutes divide into waiting, riding
+  and walking, and its boardings.
 - Which of a stop's two figures `rounded` moves, and that it never has more get off than were
   aboard.
 - Which failure a call gives and its message, and what `once_every` and `per_hour` make.
