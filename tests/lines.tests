@@ -194,3 +194,31 @@ test "a strategy doesn't know the lines that were added afterward" {
   expect strategy.expected_minutes("P") fails UnknownNode { name: "P" }
   expect network.strategy_to("C").expected_minutes("A") == Fraction(2)
 }
+
+test "a strategy says that a node wasn't there yet, and a table that it isn't there" {
+  var network = Network.new(), messages = List<Text>()
+  network.add_line("Red", ["A", "B"], [5m], once_every(10m))
+  strategy = network.strategy_to("B")
+  network.add_walk("C", "B", 3m)
+
+  _ = strategy.expected_minutes("C") catch e { messages.push("{e}") }
+  _ = strategy.wait_minutes("C") catch e { messages.push("{e}") }
+  _ = strategy.advice("C") catch e { messages.push("{e}") }
+  _ = strategy.choices("C") catch e { messages.push("{e}") }
+  _ = strategy.spread([("C", 1)]) catch e { messages.push("{e}") }
+  _ = strategy.loads([("C", 1)]) catch e { messages.push("{e}") }
+  expect messages.size == 6
+  for message in messages {
+    expect message == "the network had no node named C when the strategy was asked for"
+  }
+
+  expect network.strategy_to("B").expected_minutes("C") == Fraction(3)
+
+  messages.clear()
+  _ = network.strategy_to("Z") catch e { messages.push("{e}") }
+  _ = network.assign([("A", "Z", 1)]) catch e { messages.push("{e}") }
+  expect messages == [
+    "the network had no node named Z when the strategy was asked for",
+    "row 0 of the table: the network has no node named Z",
+  ]
+}
