@@ -115,7 +115,8 @@ line has as a node, an id that no edge has, and, except in a table, travelers wh
 destination. A line is also refused if another has its name, it has fewer than two stops, a ride
 time is missing or extra, or a stop repeats. A table's failure gives the row, counted from 0, and
 what's wrong with it. A strategy only knows the network as it was when `strategy_to` was called, so
-it takes no line that was added afterward, and refuses such a node or edge.
+it takes no line that was added afterward, and refuses such a node or edge. Whenever it refuses a
+name, it says "the network had no node named C when the strategy was asked for".
 
 Asking for a value that can't exist panics instead: a negative `Fraction`, a denominator of zero,
 the `inverse` of zero, a negative number of places in `to_fixed`, or `rounded` of a `LineLoad` that

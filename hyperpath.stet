@@ -70,11 +70,13 @@ BadEdge is Shown {
   }
 }
 
-// No edge or line of the network names this node.
+// No edge or line of the network named this node when the strategy was asked for.
 pub data UnknownNode { name: Text }
 
 UnknownNode is Shown {
-  fn text(self) -> Text { "the network has no node named {@name}" }
+  fn text(self) -> Text {
+    "the network had no node named {@name} when the strategy was asked for"
+  }
 }
 
 // The network had no edge with this id when the strategy was found.

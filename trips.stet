@@ -19,7 +19,7 @@ pub type TripProblem = unknown_node(Text) | negative_travelers
 BadTrip is Shown {
   fn text(self) -> Text {
     match @reason {
-      :unknown_node(name) => "row {@row} of the table: {UnknownNode { name }}"
+      :unknown_node(name) => "row {@row} of the table: the network has no node named {name}"
       :negative_travelers => "row {@row} of the table has a negative number of travelers"
     }
   }

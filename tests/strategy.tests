@@ -173,7 +173,7 @@ test "a refusal says what's wrong" {
     "a travel time can't be negative",
     "a service can't have a negative number of departures",
     "a frequency's period has to be longer than zero",
-    "the network has no node named Z",
+    "the network had no node named Z when the strategy was asked for",
     "the network had no edge 10 when this strategy was found",
     "a negative number of travelers can't set out from A",
     "travelers from Y have no way to the destination",
