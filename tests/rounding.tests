@@ -112,6 +112,36 @@ test "a load that a caller made up, and that doesn't balance, is still within on
   expect describe(made_up.rounded()) == "on [3, 0], off [0, 30], riding [8]"
 }
 
+// Rounds a line of two stops, whose counts needn't agree.
+fn by_hand(on: Fraction, riding: Fraction, off: Fraction) -> Text {
+  describe(LineLoad { on: [on, Fraction(0)], off: [Fraction(0), off], riding: [riding] }.rounded())
+}
+
+test "a half goes up where going down would mend nothing" {
+  expect by_hand(on: Fraction(5, 2), riding: Fraction(1, 3), off: Fraction(22, 3))
+    == "on [3, 0], off [0, 7], riding [0]"
+}
+
+test "counts that are far apart all stay at the nearest" {
+  expect by_hand(on: Fraction(62, 5), riding: Fraction(73, 5), off: Fraction(51, 5))
+    == "on [12, 0], off [0, 10], riding [15]"
+}
+
+test "counts that don't add up are still mended where one move does it" {
+  expect by_hand(on: Fraction(62, 5), riding: Fraction(63, 5), off: Fraction(129, 10))
+    == "on [13, 0], off [0, 13], riding [13]"
+}
+
+test "a table's sheet adds up, even where that takes a figure far from the nearest" {
+  var network = Network.new()
+  network.add_line("Red", ["A", "B", "C"], [5m, 5m], once_every(60m))
+  network.add_service("A", "C", 10m, once_every(60m))
+  network.add_service("B", "C", 5m, once_every(3m))
+  loads = network.assign([("A", "C", 1), ("B", "C", 20)]).loads
+  expect loads.by_line["Red"].on == [Fraction(1, 2), Fraction(20, 21), Fraction(0)]
+  expect rounded(loads, "Red") == "on [1, 0, 0], off [0, 0, 1], riding [1, 1]"
+}
+
 test "every mix of twelfths of a traveler at a stop is rounded by the rules" {
   twelfths = List.filled_by(49, count => Fraction(count, 12))
   for staying in 0..12 {
