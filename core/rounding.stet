@@ -86,8 +86,8 @@ pub spec fn is_near_difference(change: Int, on: Ratio, off: Ratio) -> Bool {
   -bottom < change * bottom - (on.top * off.bottom - off.top * on.bottom) < bottom
 }
 
-// Both whole figures are the nearest if those account for the change in the load, and otherwise one
-// of them is.
+// If one figure can account for the change in the load and still be near, with the other at its
+// nearest, then that's how they are. Otherwise both are the nearest.
 pub spec fn keeps_to_the_nearest(
   on: Ratio,
   off: Ratio,
@@ -95,9 +95,9 @@ pub spec fn keeps_to_the_nearest(
   whole_off: Int,
   change: Int,
 ) -> Bool {
-  if nearest_to(on) - nearest_to(off) == change {
-    whole_on == nearest_to(on) and whole_off == nearest_to(off)
+  if is_near(nearest_to(off) + change, on) or is_near(nearest_to(on) - change, off) {
+    whole_on - whole_off == change and (whole_on == nearest_to(on) or whole_off == nearest_to(off))
   } else {
-    whole_on == nearest_to(on) or whole_off == nearest_to(off)
+    whole_on == nearest_to(on) and whole_off == nearest_to(off)
   }
 }

@@ -158,6 +158,45 @@ test "every mix of twelfths of a traveler at a stop is rounded by the rules" {
   }
 }
 
+test "every mix of sixths at a stop is rounded by the rules, whether or not it adds up" {
+  sixths = List.filled_by(13, count => Fraction(count, 6))
+  (arriving, leaving) = (Fraction(each(0..4)), Fraction(each(0..4)))
+  for on in sixths {
+    for off in sixths {
+      sheet = LineLoad {
+        on: [arriving, on, Fraction(0)],
+        off: [Fraction(0), off, leaving],
+        riding: [arriving, leaving],
+      }.rounded()
+
+      expect (sheet.on[1], sheet.off[1]) == best_figures(on, off, arriving, leaving)
+    }
+  }
+}
+
+// Tries each whole number in place of one figure. Of those that are near and make the stop add up,
+// it takes the closest to its exact figure, or at a tie, the one that's above it.
+fn best_figures(
+  on: Fraction,
+  off: Fraction,
+  arriving: Fraction,
+  leaving: Fraction,
+) -> (Fraction, Fraction) {
+  var mends = List<(Int, Bool, (Fraction, Fraction))>()
+  for number in 0..4 {
+    figure = Fraction(number)
+    for (exact, pair) in [(on, (figure, nearest(off))), (off, (nearest(on), figure))] {
+      if not is_whole_and_near(figure, exact) { continue }
+      if leaving.add(pair.1) != arriving.add(pair.0) { continue }
+      error = 6 * number - ("{exact.mul(Fraction(6))}".to_int() else panic("it's in sixths"))
+      mends.push((error.abs(), error < 0, pair))
+    }
+  }
+
+  best = mends.min_by(mend => (mend.0, mend.1)) else return (nearest(on), nearest(off))
+  best.2
+}
+
 test "the lines of generated tables are rounded by the rules" (numbers: Numbers, seed: u32) {
   expect_rules_of_table(town(numbers, seed), seed)
   expect_rules_of_table(with_ties(seed), seed)
