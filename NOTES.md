@@ -1,11 +1,7 @@
 # Notes
 
 ## Open questions
-- The ticket on whole travelers rounds every figure to the nearest, but that can break rule 7. If
-  5/2 get on at A, 5/2 get on at B and all 5 get off at C, the sheet would have 3 + 3 get on and 5
-  get off. The ticket doesn't name rule 7, so it's kept: at just the stops that wouldn't add up, the
-  number on or the number off is rounded the other way, which here gives 3 + 2. Would planners
-  rather have the nearest figure everywhere, on a sheet that doesn't always add up?
+None.
 
 ## Rules that must always hold
 1. I'm only told to board a service or a line if that beats or ties waiting for the others.
@@ -17,12 +13,14 @@
 5. The advice never sends me around in a circle. Riding through a stop isn't being there.
 6. Every traveler who sets out arrives. None is lost or made up on the way.
 7. On every line, the load leaving a stop is the load arriving, less those who get off, plus those
-   who get on. A line starts and ends empty. That goes for its load in whole travelers too.
+   who get on. A line starts and ends empty. That goes for its load in whole travelers too,
+   unless the load was built by hand and didn't add up.
 8. Every traveler in a table arrives or is listed as unserved. Waiting, riding and walking add up to
    exactly the served travelers' expected times.
 9. Every figure of a line's load in whole travelers is less than one traveler away from the exact
    one.
 10. Rounding a line's load leaves its exact figures as they were.
+11. A whole figure is the nearest, unless moving it makes its stop add up.
 
 ## Other rules
 - Names are compared exactly, so "Home", "home" and "Home " are three nodes. The same goes for

@@ -89,6 +89,10 @@ get on at A and 2 at B. If either would do, it's the one that ends up closer to 
 at a tie, the one that goes up. The load on a stretch is always the nearest, a whole figure never
 changes, and every figure is less than one traveler from the exact one.
 
+You can also round a `LineLoad` that you built yourself. If its counts don't add up, it isn't
+refused, and **its sheet may not add up either.** A figure only leaves the nearest if that one move
+makes its stop add up. If neither figure's would, both stay at the nearest.
+
 ### Calls
 | Call | What it does |
 |-|-|
@@ -184,8 +188,9 @@ the advice without its lines, so where there are lines, it isn't enough to trave
    Waiting, riding and walking add up to exactly their expected times. Which edges and lines they're
    counted on is only tested.
 9. Every figure from `rounded` is whole, and less than one traveler from the exact one. A load that
-   met rule 7 still does. Every figure is the nearest, with a half going up, except at a stop that
-   wouldn't then add up, where the number on or the number off may be rounded the other way.
+   met rule 7 still does. Every figure is the nearest, with a half going up, unless rounding the
+   number on or the number off the other way makes a stop add up that otherwise wouldn't. Then just
+   one of the two is moved, and the stop adds up. That holds of a load that was built by hand too.
 
 The claims on each call, including rules 6 to 9, are in hyperpath.stet, lines.stet and trips.stet.
 Rules 1 to 5 are in proved.stet, and the proof that no other way is quicker is in

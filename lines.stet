@@ -117,8 +117,8 @@ fn Network.lay(edit self, take line: Line) {
 pub data LineLoad { on: List<Fraction>, off: List<Fraction>, riding: List<Fraction> }
 
 // Returns this load in whole travelers. Each figure is rounded to the nearest, and a half goes up.
-// But at a stop that wouldn't then add up, the number on or the number off is rounded the other
-// way.
+// But the number on or the number off is rounded the other way if that one move makes its stop add
+// up. A load that was built by hand, and doesn't balance, may still not add up.
 pub fn LineLoad.rounded(self) -> LineLoad {
   require @on.size == @riding.size + 1, @off.size == @riding.size + 1
   claim are_whole_and_near(result.on, @on) and are_whole_and_near(result.off, @off)

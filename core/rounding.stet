@@ -12,8 +12,8 @@ pub fn nearest(exact: Fraction) -> Nat {
 }
 
 // Returns how many get on and off at a stop, given the nearest whole loads that arrive and leave.
-// Those are the nearest figures too, unless the stop wouldn't add up. It's then out by just one
-// traveler, and whichever figure can mend that with the smaller error is rounded the other way.
+// Those are the nearest figures too, unless rounding one of them the other way makes the stop add
+// up. If either would, it's the one with the smaller error. If the load balances, one always can.
 pub fn on_and_off(on: Fraction, off: Fraction, arriving: Nat, leaving: Nat) -> (Nat, Nat) {
   claim is_near(result.0.value(), on.value()) and is_near(result.1.value(), off.value())
   claim keeps_to_the_nearest(
@@ -28,19 +28,28 @@ pub fn on_and_off(on: Fraction, off: Fraction, arriving: Nat, leaving: Nat) -> (
   }
 
   (nearest_on, nearest_off) = (nearest(on), nearest(off))
-  missing = leaving.add(nearest_off).compare(arriving.add(nearest_on))
+  missing = shortfall(nearest_on, nearest_off, arriving, leaving)
   if missing == 0 { return (nearest_on, nearest_off) }
 
   // One figure could go up, or the other down. Going up is the smaller error if their sum was
   // rounded down.
   goes_up = on.add(off).compare(of_whole(nearest_on.add(nearest_off))) >= 0
   proof one_figure_mends_it(on.value(), off.value(), leaving.value() - arriving.value())
-  match (missing > 0, goes_up) {
+  (moved_on, moved_off) = match (missing > 0, goes_up) {
     (true, true) => (round(on, :up), nearest_off)
     (true, false) => (nearest_on, round(off, :down))
     (false, true) => (nearest_on, round(off, :up))
     (false, false) => (round(on, :down), nearest_off)
   }
+
+  is_mended = shortfall(moved_on, moved_off, arriving, leaving) == 0
+  if is_mended { (moved_on, moved_off) } else { (nearest_on, nearest_off) }
+}
+
+// Returns 1 if more travelers leave a stop or get off than arrive or get on, -1 if fewer do, and 0
+// if it adds up.
+fn shortfall(on: Nat, off: Nat, arriving: Nat, leaving: Nat) -> Int {
+  leaving.add(off).compare(arriving.add(on))
 }
 
 fn round(exact: Fraction, way: Round) -> Nat {
@@ -86,8 +95,13 @@ pub spec fn is_near_difference(change: Int, on: Ratio, off: Ratio) -> Bool {
   -bottom < change * bottom - (on.top * off.bottom - off.top * on.bottom) < bottom
 }
 
-// If one figure can account for the change in the load and still be near, with the other at its
-// nearest, then that's how they are. Otherwise both are the nearest.
+// Whether one figure can account for the change in the load and still be near, with the other at
+// its nearest.
+spec fn can_be_mended(on: Ratio, off: Ratio, change: Int) -> Bool {
+  is_near(nearest_to(off) + change, on) or is_near(nearest_to(on) - change, off)
+}
+
+// A stop adds up if that takes no more than one move. Otherwise both figures are the nearest.
 pub spec fn keeps_to_the_nearest(
   on: Ratio,
   off: Ratio,
@@ -95,7 +109,7 @@ pub spec fn keeps_to_the_nearest(
   whole_off: Int,
   change: Int,
 ) -> Bool {
-  if is_near(nearest_to(off) + change, on) or is_near(nearest_to(on) - change, off) {
+  if can_be_mended(on, off, change) {
     whole_on - whole_off == change and (whole_on == nearest_to(on) or whole_off == nearest_to(off))
   } else {
     whole_on == nearest_to(on) and whole_off == nearest_to(off)

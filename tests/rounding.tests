@@ -109,7 +109,7 @@ test "a load that a caller made up, and that doesn't balance, is still within on
     riding: [Fraction(15, 2)],
   }
 
-  expect describe(made_up.rounded()) == "on [3, 0], off [0, 30], riding [8]"
+  expect describe(made_up.rounded()) == "on [2, 0], off [0, 30], riding [8]"
 }
 
 // Rounds a line of two stops, whose counts needn't agree.

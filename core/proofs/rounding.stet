@@ -64,14 +64,14 @@ pub proof fn the_change_is_near(arriving: Ratio, leaving: Ratio, on: Ratio, off:
 }
 
 // So the nearest figures miss that change by at most one, and the figure that `on_and_off` picks
-// was rounded the wrong way for it.
+// was rounded the wrong way for it. The same goes for any stop that one move can mend.
 proof fn one_figure_mends_it(on: Ratio, off: Ratio, change: Int) {
   spec missing = change - (nearest_to(on) - nearest_to(off))
   spec goes_up = whole(nearest_to(on) + nearest_to(off)).at_most(on.plus(off))
   spec on_excess = excess(nearest_to(on), on)
   spec off_excess = excess(nearest_to(off), off)
 
-  claim if is_near_difference(change, on, off) {
+  claim if is_near_difference(change, on, off) or can_be_mended(on, off, change) {
     -1 <= missing <= 1
       and (if missing == 1 {
         if goes_up { on_excess < 0 } else { off_excess > 0 }
