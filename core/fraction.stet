@@ -1,8 +1,9 @@
 // Exact fractions of any size. Ties have to be seen as ties, and chances have to add up to exactly
 // one, so nothing here is rounded until a caller asks for a float or for decimals.
-part proofs/fraction
+part sum, proofs/fraction
 
 import big { Nat }
+import ./algebra
 import ./ratio { Ratio, quotient, whole }
 
 // A fraction that isn't negative. It's kept in lowest terms, so `==` compares values.

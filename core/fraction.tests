@@ -78,3 +78,39 @@ test "decimals are rounded to the nearest, and a half goes up" {
   expect Fraction(5, 2).to_fixed(0) == "3"
   expect Fraction(0).to_fixed(2) == "0.00"
 }
+
+// `==` compares the digits, so this also shows that a total is in lowest terms.
+test "a sum is just what adding its terms one by one gives" (canceling: Canceling, seed: u32) {
+  var rng = random.new(seed), sum = Sum(canceling), plain = Fraction(0)
+  shared = List.filled_by(3, _ => long_fraction(edit rng))
+  for _ in 0..rng.below(60) {
+    term = match rng.below(4) {
+      0 => Fraction(rng.below(4), rng.between(1, 6))
+      1 => shared[rng.below(3)].mul(Fraction(rng.below(4)))
+      else => long_fraction(edit rng)
+    }
+
+    sum.add(term)
+    plain = plain.add(term)
+  }
+
+  expect sum.total() == plain
+}
+
+test "long terms that make a whole number cancel, however far apart they're added" {
+  var sum = Sum(each(Canceling.all))
+  bottoms = List.filled_by(200, i => Int.max_value() - i)
+  for bottom in bottoms { sum.add(Fraction(1, bottom)) }
+  for bottom in bottoms { sum.add(Fraction(bottom - 1, bottom)) }
+  expect sum.total() == Fraction(200)
+}
+
+test "a sum of nothing is zero" { expect Sum(each(Canceling.all)).total() == Fraction(0) }
+
+test "a sum is under twice as long as its first subtotal" (canceling: Canceling, seed: u32) {
+  var rng = random.new(seed), sum = Sum(canceling)
+  for _ in 0..60 {
+    sum.add(long_fraction(edit rng))
+    expect sum.subtotals.sum(subtotal => subtotal.length()) < 2 * sum.subtotals[0].length()
+  }
+}
