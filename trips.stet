@@ -56,13 +56,14 @@ pub fn Network.assign(self, rows: [(Str, Str, Int)]) -> Assignment fails BadTrip
   }
 
   trips = @trips(rows)
-  assignment.Outcome { flow: counted, waiting, is_unserved } = assignment.assign(@graph, trips)
+  is_on_foot = List.filled_by(@roles.size, id => @is_on_foot(id))
+  assignment.Outcome { flow: counted, waiting, riding, walking, boardings, is_unserved } =
+    assignment.assign(@graph, is_on_foot, trips)
   var unserved = List<(Text, Text, Int)>()
   for row, (origin, destination, count) in rows {
     if is_unserved[row] { unserved.push((origin, destination, count)) }
   }
 
-  (riding, walking, boardings) = @add_up(counted.edges)
   proof nobody_starts_aboard(self, trips, counted, waiting.value())
   spec final = counted
   loads = @loads_of(counted)
@@ -94,27 +95,11 @@ fn Network.trips(self, rows: [(Str, Str, Int)]) -> List<Trip> fails BadTrip {
   trips
 }
 
-// Returns the minutes of riding, the minutes of walking and the boardings on the graph's edges.
-fn Network.add_up(self, counts: [Fraction]) -> (Fraction, Fraction, Fraction) {
-  require counts.size == @graph.edges.size
-  claim result.0.value().plus(result.1.value()) == timing.moving(@graph.edges, counts, counts.size)
+// Staying aboard a line is a walk in the graph too, but its minutes count as riding.
+fn Network.is_on_foot(self, id: Size) -> Bool {
+  require id < @roles.size
 
-  var riding = Fraction(0), walking = Fraction(0), boardings = Fraction(0)
-  for id, edge in @graph.edges {
-    invariant riding.value().plus(walking.value()) == timing.moving(@graph.edges, counts, id)
-
-    if edge.mode is :service(_) { boardings = boardings.add(counts[id]) }
-    minutes = counts[id].mul(edge.minutes)
-    proof algebra.regroup_sum(riding.value(), walking.value(), minutes.value())
-    proof algebra.regroup_sum(riding.value(), minutes.value(), walking.value())
-    if edge.mode is :walk and @roles[id] is :edge(_) {
-      walking = walking.add(minutes)
-    } else {
-      riding = riding.add(minutes)
-    }
-  }
-
-  (riding, walking, boardings)
+  @graph.edges[id].mode is :walk and @roles[id] is :edge(_)
 }
 
 // The claims on tables are written in terms of these definitions, and those in core/tally.stet.

@@ -5,7 +5,7 @@ import ./algebra
 import ./balance { End, entering, leaving, passing }
 import ./conservation
 import ./flow { Flow }
-import ./fraction { Fraction }
+import ./fraction { Fraction, Sum }
 import ./graph { Edge, Graph }
 import ./meaning { reaches }
 import ./plan { Plan }
@@ -16,13 +16,23 @@ import ./timing { moving, promised }
 
 pub data Trip { origin: Size, destination: Size, travelers: Int } where travelers >= 0
 
-// The flows of all the trips together, their minutes of waiting, and whether each trip has
+// The flows of all the trips together, their minutes and boardings, and whether each trip has
 // travelers with no way to go.
-pub data Outcome { flow: Flow, waiting: Fraction, is_unserved: List<Bool> }
+pub data Outcome {
+  flow: Flow,
+  waiting: Fraction,
+  riding: Fraction,
+  walking: Fraction,
+  boardings: Fraction,
+  is_unserved: List<Bool>,
+}
 
-pub fn assign(graph: Graph, trips: [Trip]) -> Outcome {
-  proved require are_in(graph, trips)
+// `is_on_foot` says of each edge whether its minutes count as walking or as riding.
+pub fn assign(graph: Graph, is_on_foot: [Bool], trips: [Trip]) -> Outcome {
+  proved require are_in(graph, trips) and is_on_foot.size == graph.edges.size
   claim accounts_for(graph, trips, graph.node_count, result.flow, result.waiting.value())
+  claim result.riding.value().plus(result.walking.value())
+    == moving(graph.edges, result.flow.edges, graph.edges.size)
   claim result.is_unserved.size == trips.size
   claim every row, trip in trips { result.is_unserved[row] == tally.is_unserved(graph, trip) }
 
@@ -31,11 +41,16 @@ pub fn assign(graph: Graph, trips: [Trip]) -> Outcome {
     edges: List.filled(graph.edges.size, Fraction(0)),
   }
 
-  var waiting = Fraction(0), is_unserved = List.filled(trips.size, false)
+  // Minutes and boardings are worked out for each destination, while its counts are still short.
+  var waiting = Sum(:after_each_join), riding = Sum(:after_each_join)
+  var walking = Sum(:after_each_join), boardings = Sum(:after_each_join)
+  var is_unserved = List.filled(trips.size, false)
   proof start(graph, trips, total)
   for destination, rows in by_destination(graph, trips) {
     // The trips to the earlier destinations are counted or marked, and no others.
     invariant accounts_for(graph, trips, destination, total, waiting.value())
+    invariant riding.value().plus(walking.value())
+      == moving(graph.edges, total.edges, graph.edges.size)
     invariant every row, trip in trips {
       is_unserved[row] == (trip.destination < destination and tally.is_unserved(graph, trip))
     }
@@ -63,7 +78,13 @@ pub fn assign(graph: Graph, trips: [Trip]) -> Outcome {
 
     spec before = total
     spec waited = waiting.value()
-    waiting = waiting.add(waiting_minutes(plan, counted.nodes))
+    (waits, boarded) = waiting_and_boardings(plan, counted.nodes)
+    (rides, walks) = riding_and_walking(graph.edges, is_on_foot, counted.edges)
+    proof algebra.swap_middle(riding.value(), walking.value(), rides.value(), walks.value())
+    waiting.add(waits)
+    riding.add(rides)
+    walking.add(walks)
+    boardings.add(boarded)
     add_each(edit total.nodes, counted.nodes)
     add_each(edit total.edges, counted.edges)
     proof add_destination(
@@ -78,7 +99,14 @@ pub fn assign(graph: Graph, trips: [Trip]) -> Outcome {
     )
   }
 
-  Outcome { flow: total, waiting, is_unserved }
+  Outcome {
+    flow: total,
+    waiting: waiting.total(),
+    riding: riding.total(),
+    walking: walking.total(),
+    boardings: boardings.total(),
+    is_unserved,
+  }
 }
 
 // Returns the positions of the trips to each node. One with no travelers needs no search.
@@ -118,22 +146,51 @@ fn place(graph: Graph, plan: Plan, trips: [Trip], rows: [Size]) -> List<Fraction
   starting
 }
 
-fn waiting_minutes(plan: Plan, present: [Fraction]) -> Fraction {
+// Everybody who waits at a node boards there, and nobody boards without waiting. One plan's counts
+// all come from the same chances, so their denominators have much in common.
+fn waiting_and_boardings(plan: Plan, present: [Fraction]) -> (Fraction, Fraction) {
   require present.size == plan.outlooks.size
-  claim result.value() == timing.waiting(plan, present, present.size)
+  claim result.0.value() == timing.waiting(plan, present, present.size)
 
-  var minutes = Fraction(0)
+  var minutes = Sum(:at_the_end), boardings = Sum(:at_the_end)
   for node, here in present {
     invariant minutes.value() == timing.waiting(plan, present, node)
 
     proof algebra.zero_and_one(here.value())
     proof algebra.zero_and_one(minutes.value())
     if plan.outlooks[node] is some(outlook) and not outlook.wait.is_zero() {
-      minutes = minutes.add(here.mul(outlook.wait))
+      minutes.add(here.mul(outlook.wait))
+      boardings.add(here)
     }
   }
 
-  minutes
+  (minutes.total(), boardings.total())
+}
+
+fn riding_and_walking(
+  edges: [Edge],
+  is_on_foot: [Bool],
+  taking: [Fraction],
+) -> (Fraction, Fraction) {
+  require is_on_foot.size == edges.size, taking.size == edges.size
+  claim result.0.value().plus(result.1.value()) == moving(edges, taking, edges.size)
+
+  var riding = Sum(:at_the_end), walking = Sum(:at_the_end)
+  for id, edge in edges {
+    invariant riding.value().plus(walking.value()) == moving(edges, taking, id)
+
+    proof algebra.zero_and_one(edge.minutes.value())
+    proof algebra.zero_and_one(taking[id].value())
+    proof algebra.commute(whole(0), edge.minutes.value())
+    proof algebra.zero_and_one(moving(edges, taking, id))
+    if taking[id].is_zero() or edge.minutes.is_zero() { continue }
+    minutes = taking[id].mul(edge.minutes)
+    proof algebra.regroup_sum(riding.value(), walking.value(), minutes.value())
+    proof algebra.regroup_sum(riding.value(), minutes.value(), walking.value())
+    if is_on_foot[id] { walking.add(minutes) } else { riding.add(minutes) }
+  }
+
+  (riding.total(), walking.total())
 }
 
 fn add_each(edit totals: List<Fraction>, counts: [Fraction]) {

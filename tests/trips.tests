@@ -1,6 +1,7 @@
 // Tables of trips: worked examples, and generated ones.
 import hyperpath { Assignment, BadTrip, Fraction, Loads, Network, once_every }
 import random
+import /test/tables { Periods }
 import ./line_rules { with_ties }
 import ./lines { counts, load, red, ring }
 import ./model { exact, exact_of, in_minutes }
@@ -163,4 +164,31 @@ fn expect_sum(sample: Sample, seed: Int) {
 
   expect exact_of(answer.riding_minutes) == riding and exact_of(answer.walking_minutes) == walking
   expect exact_of(answer.boardings) == boardings
+}
+
+// The sums here run to hundreds of digits, and `==` also shows that they're in lowest terms.
+test "a table of every pair has just the figures that adding one by one gives" {
+  table = tables.town(40, each(Periods.all), 1)
+  var rows = List<(Str, Str, Int)>(), sum = figures(table.network.assign([]).loads)
+  var waiting = Fraction(0), promised = Fraction(0), boardings = Fraction(0)
+  for to in table.destinations {
+    strategy = table.network.strategy_to(to)
+    loads = strategy.loads(table.stops.map(from => (from[..], 1)))
+    for i, figure in figures(loads) { sum[i] = sum[i].add(figure) }
+    for stop in table.stops {
+      rows.push((stop, to, 1))
+      promised = promised.add(strategy.expected_minutes(stop) else panic("the town is connected"))
+      wait = strategy.wait_minutes(stop) else panic("the town is connected")
+      waiting = waiting.add(loads.by_node[stop].mul(wait))
+    }
+
+    for _, line in loads.by_line {
+      for on in line.on { boardings = boardings.add(on) }
+    }
+  }
+
+  answer = table.network.assign(rows)
+  expect figures(answer.loads) == sum
+  expect answer.waiting_minutes == waiting and answer.boardings == boardings
+  expect answer.riding_minutes.add(waiting) == promised and answer.walking_minutes == Fraction(0)
 }

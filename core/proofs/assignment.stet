@@ -205,6 +205,7 @@ proof fn start(graph: Graph, trips: [Trip], total: Flow) {
   require every each in total.nodes { each.value() == whole(0) }
   require every each in total.edges { each.value() == whole(0) }
   claim accounts_for(graph, trips, 0, total, whole(0))
+  claim moving(graph.edges, total.edges, graph.edges.size) == whole(0).plus(whole(0))
 
   nobody_moves(graph.edges, total.edges, 0, graph.edges.size)
   split_trips(graph, trips, :minutes, 0, trips.size)
@@ -263,6 +264,9 @@ proof fn add_destination(
     is_sum(after.edges, before.edges, counted.edges)
 
   claim accounts_for(graph, trips, destination + 1, after, waited.plus(waiting))
+  claim moving(graph.edges, after.edges, graph.edges.size)
+    == moving(graph.edges, before.edges, graph.edges.size)
+      .plus(moving(graph.edges, counted.edges, graph.edges.size))
 
   edges = graph.edges
   split_trips(graph, trips, :minutes, destination, trips.size)
