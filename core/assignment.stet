@@ -27,6 +27,9 @@ pub data Outcome {
   is_unserved: List<Bool>,
 }
 
+// The flows to several destinations, while they're being added up.
+type FlowSum { nodes: List<Sum>, edges: List<Sum> }
+
 // `is_on_foot` says of each edge whether its minutes count as walking or as riding.
 pub fn assign(graph: Graph, is_on_foot: [Bool], trips: [Trip]) -> Outcome {
   proved require are_in(graph, trips) and is_on_foot.size == graph.edges.size
@@ -36,9 +39,10 @@ pub fn assign(graph: Graph, is_on_foot: [Bool], trips: [Trip]) -> Outcome {
   claim result.is_unserved.size == trips.size
   claim every row, trip in trips { result.is_unserved[row] == tally.is_unserved(graph, trip) }
 
-  var total = Flow {
-    nodes: List.filled(graph.node_count, Fraction(0)),
-    edges: List.filled(graph.edges.size, Fraction(0)),
+  // Each destination has chances of its own, so their denominators have little in common.
+  var total = FlowSum {
+    nodes: List.filled(graph.node_count, Sum(:after_each_join)),
+    edges: List.filled(graph.edges.size, Sum(:after_each_join)),
   }
 
   // Minutes and boardings are worked out for each destination, while its counts are still short.
@@ -48,9 +52,9 @@ pub fn assign(graph: Graph, is_on_foot: [Bool], trips: [Trip]) -> Outcome {
   proof start(graph, trips, total)
   for destination, rows in by_destination(graph, trips) {
     // The trips to the earlier destinations are counted or marked, and no others.
-    invariant accounts_for(graph, trips, destination, total, waiting.value())
+    invariant has_counted(graph, trips, destination, total, waiting.value())
     invariant riding.value().plus(walking.value())
-      == moving(graph.edges, total.edges, graph.edges.size)
+      == moving_so_far(graph.edges, total.edges, graph.edges.size)
     invariant every row, trip in trips {
       is_unserved[row] == (trip.destination < destination and tally.is_unserved(graph, trip))
     }
@@ -99,8 +103,12 @@ pub fn assign(graph: Graph, is_on_foot: [Bool], trips: [Trip]) -> Outcome {
     )
   }
 
+  spec summed = total
+  FlowSum { nodes, edges } = take total
+  all = Flow { nodes: total_each(nodes), edges: total_each(edges) }
+  proof finish(graph, trips, summed, waiting.value(), all)
   Outcome {
-    flow: total,
+    flow: all,
     waiting: waiting.total(),
     riding: riding.total(),
     walking: walking.total(),
@@ -193,14 +201,28 @@ fn riding_and_walking(
   (riding.total(), walking.total())
 }
 
-fn add_each(edit totals: List<Fraction>, counts: [Fraction]) {
-  require totals.size == counts.size
-  claim is_sum(totals, old totals, counts)
+fn add_each(edit sums: List<Sum>, counts: [Fraction]) {
+  require sums.size == counts.size
+  claim is_sum(sums, old sums, counts)
 
   for i, count in counts {
-    proof algebra.zero_and_one(totals[i].value())
-    if not count.is_zero() { totals[i] = totals[i].add(count) }
+    proof algebra.zero_and_one(sums[i].value())
+    if not count.is_zero() { sums[i].add(count) }
   }
+}
+
+// This uses the sums up, so that their digits are never held twice.
+fn total_each(take sums: List<Sum>) -> List<Fraction> {
+  claim are_totals(result, old sums)
+
+  var totals = List<Fraction>()
+  for at, sum in take sums {
+    invariant are_totals(totals, (old sums)[..at])
+
+    totals.push(sum.total())
+  }
+
+  totals
 }
 
 pub spec fn are_in(graph: Graph, trips: [Trip]) -> Bool {

@@ -200,18 +200,87 @@ proof fn follow_rows(
   }
 }
 
-proof fn start(graph: Graph, trips: [Trip], total: Flow) {
+// These three are `accounts_for`, `passing` and `moving` for sums that have no totals yet.
+
+spec fn has_counted(graph: Graph, trips: [Trip], limit: Int, sum: FlowSum, waiting: Ratio) -> Bool {
+  sum.nodes.size == graph.node_count
+    and sum.edges.size == graph.edges.size
+    and waiting.plus(moving_so_far(graph.edges, sum.edges, graph.edges.size))
+      == subtotal(graph, trips, :minutes, limit, trips.size)
+    and every node, here in sum.nodes {
+      here.value() == subtotal(graph, trips, :setting_out(node), limit, trips.size)
+          .plus(passing_so_far(graph.edges, sum.edges, :to, node, graph.edges.size))
+        and here.value() == subtotal(graph, trips, :arriving(node), limit, trips.size)
+          .plus(passing_so_far(graph.edges, sum.edges, :from, node, graph.edges.size))
+    }
+}
+
+spec fn passing_so_far(edges: [Edge], taking: [Sum], end: End, node: Int, count: Int) -> Ratio {
+  require count <= edges.size, taking.size == edges.size
+  decreases count
+
+  if count <= 0 { return whole(0) }
+  before = passing_so_far(edges, taking, end, node, count - 1)
+  at = if end is :from { edges[count - 1].from } else { edges[count - 1].to }
+  if at == node { before.plus(taking[count - 1].value()) } else { before }
+}
+
+spec fn moving_so_far(edges: [Edge], taking: [Sum], count: Int) -> Ratio {
+  require count <= edges.size, taking.size == edges.size
+  decreases count
+
+  if count <= 0 { return whole(0) }
+  moving_so_far(edges, taking, count - 1)
+    .plus(taking[count - 1].value().times(edges[count - 1].minutes.value()))
+}
+
+spec fn are_totals(totals: [Fraction], sums: [Sum]) -> Bool {
+  totals.size == sums.size and every i, total in totals { total.value() == sums[i].value() }
+}
+
+// What held of the sums holds of their totals.
+proof fn finish(graph: Graph, trips: [Trip], sum: FlowSum, waiting: Ratio, all: Flow) {
+  require has_counted(graph, trips, graph.node_count, sum, waiting)
+  require are_totals(all.nodes, sum.nodes), are_totals(all.edges, sum.edges)
+  claim accounts_for(graph, trips, graph.node_count, all, waiting)
+  claim moving(graph.edges, all.edges, graph.edges.size)
+    == moving_so_far(graph.edges, sum.edges, graph.edges.size)
+
+  totals_agree(graph.edges, all.edges, sum.edges, 0, graph.edges.size)
+  prove every node in 0..graph.node_count {
+    entering(graph, all.edges, node)
+        == passing_so_far(graph.edges, sum.edges, :to, node, graph.edges.size)
+      and leaving(graph, all.edges, node)
+        == passing_so_far(graph.edges, sum.edges, :from, node, graph.edges.size)
+  } by {
+    totals_agree(graph.edges, all.edges, sum.edges, node, graph.edges.size)
+  }
+}
+
+proof fn totals_agree(edges: [Edge], totals: [Fraction], sums: [Sum], node: Int, count: Int) {
+  require are_totals(totals, sums), sums.size == edges.size, count <= edges.size
+  decreases count
+  claim moving(edges, totals, count) == moving_so_far(edges, sums, count)
+  claim passing(edges, totals, :to, node, node + 1, count)
+    == passing_so_far(edges, sums, :to, node, count)
+  claim passing(edges, totals, :from, node, node + 1, count)
+    == passing_so_far(edges, sums, :from, node, count)
+
+  if count > 0 { totals_agree(edges, totals, sums, node, count - 1) }
+}
+
+proof fn start(graph: Graph, trips: [Trip], total: FlowSum) {
   require total.nodes.size == graph.node_count, total.edges.size == graph.edges.size
   require every each in total.nodes { each.value() == whole(0) }
   require every each in total.edges { each.value() == whole(0) }
-  claim accounts_for(graph, trips, 0, total, whole(0))
-  claim moving(graph.edges, total.edges, graph.edges.size) == whole(0).plus(whole(0))
+  claim has_counted(graph, trips, 0, total, whole(0))
+  claim moving_so_far(graph.edges, total.edges, graph.edges.size) == whole(0).plus(whole(0))
 
   nobody_moves(graph.edges, total.edges, 0, graph.edges.size)
   split_trips(graph, trips, :minutes, 0, trips.size)
   prove every node in 0..graph.node_count {
-    entering(graph, total.edges, node) == whole(0)
-      and leaving(graph, total.edges, node) == whole(0)
+    passing_so_far(graph.edges, total.edges, :to, node, graph.edges.size) == whole(0)
+      and passing_so_far(graph.edges, total.edges, :from, node, graph.edges.size) == whole(0)
       and subtotal(graph, trips, :setting_out(node), 0, trips.size) == whole(0)
       and subtotal(graph, trips, :arriving(node), 0, trips.size) == whole(0)
   } by {
@@ -221,21 +290,23 @@ proof fn start(graph: Graph, trips: [Trip], total: Flow) {
   }
 }
 
-proof fn nobody_moves(edges: [Edge], taking: [Fraction], node: Int, count: Int) {
-  require count <= edges.size, every each in taking { each.value() == whole(0) }
+proof fn nobody_moves(edges: [Edge], taking: [Sum], node: Int, count: Int) {
+  require count <= edges.size,
+    taking.size == edges.size,
+    every each in taking { each.value() == whole(0) }
   decreases count
-  claim moving(edges, taking, count) == whole(0)
-  claim passing(edges, taking, :to, node, node + 1, count) == whole(0)
-  claim passing(edges, taking, :from, node, node + 1, count) == whole(0)
+  claim moving_so_far(edges, taking, count) == whole(0)
+  claim passing_so_far(edges, taking, :to, node, count) == whole(0)
+  claim passing_so_far(edges, taking, :from, node, count) == whole(0)
 
   if count > 0 { nobody_moves(edges, taking, node, count - 1) }
 }
 
 // A destination that has no travelers adds nothing.
-proof fn skip(graph: Graph, trips: [Trip], destination: Int, total: Flow, waiting: Ratio) {
-  require accounts_for(graph, trips, destination, total, waiting)
+proof fn skip(graph: Graph, trips: [Trip], destination: Int, total: FlowSum, waiting: Ratio) {
+  require has_counted(graph, trips, destination, total, waiting)
   require rows_to(trips, destination, trips.size).size == 0
-  claim accounts_for(graph, trips, destination + 1, total, waiting)
+  claim has_counted(graph, trips, destination + 1, total, waiting)
 
   prove every measure: Measure {
     subtotal(graph, trips, measure, destination + 1, trips.size)
@@ -250,22 +321,22 @@ proof fn add_destination(
   graph: Graph,
   trips: [Trip],
   destination: Int,
-  before: Flow,
+  before: FlowSum,
   waited: Ratio,
   counted: Flow,
   waiting: Ratio,
-  after: Flow,
+  after: FlowSum,
 ) {
   spec rows = rows_to(trips, destination, trips.size)
 
-  require accounts_for(graph, trips, destination, before, waited)
+  require has_counted(graph, trips, destination, before, waited)
   require accounts_for_rows(graph, trips, rows, counted, waiting)
   require is_sum(after.nodes, before.nodes, counted.nodes),
     is_sum(after.edges, before.edges, counted.edges)
 
-  claim accounts_for(graph, trips, destination + 1, after, waited.plus(waiting))
-  claim moving(graph.edges, after.edges, graph.edges.size)
-    == moving(graph.edges, before.edges, graph.edges.size)
+  claim has_counted(graph, trips, destination + 1, after, waited.plus(waiting))
+  claim moving_so_far(graph.edges, after.edges, graph.edges.size)
+    == moving_so_far(graph.edges, before.edges, graph.edges.size)
       .plus(moving(graph.edges, counted.edges, graph.edges.size))
 
   edges = graph.edges
@@ -274,14 +345,14 @@ proof fn add_destination(
   algebra.swap_middle(
     waited,
     waiting,
-    moving(edges, before.edges, edges.size),
+    moving_so_far(edges, before.edges, edges.size),
     moving(edges, counted.edges, edges.size),
   )
   prove every node, here in after.nodes {
     here.value() == subtotal(graph, trips, :setting_out(node), destination + 1, trips.size)
-        .plus(entering(graph, after.edges, node))
+        .plus(passing_so_far(graph.edges, after.edges, :to, node, graph.edges.size))
       and here.value() == subtotal(graph, trips, :arriving(node), destination + 1, trips.size)
-        .plus(leaving(graph, after.edges, node))
+        .plus(passing_so_far(graph.edges, after.edges, :from, node, graph.edges.size))
   } by {
     add_at_node(
       graph,
@@ -312,9 +383,9 @@ proof fn add_at_node(
   graph: Graph,
   trips: [Trip],
   destination: Int,
-  a: [Fraction],
+  a: [Sum],
   b: [Fraction],
-  sum: [Fraction],
+  sum: [Sum],
   measure: Measure,
   end: End,
   node: Int,
@@ -322,13 +393,13 @@ proof fn add_at_node(
   spec rows = rows_to(trips, destination, trips.size)
   spec earlier = subtotal(graph, trips, measure, destination, trips.size)
   spec added = over(graph, trips, rows, measure, rows.size)
-  spec on_a = passing(graph.edges, a, end, node, node + 1, graph.edges.size)
+  spec on_a = passing_so_far(graph.edges, a, end, node, graph.edges.size)
   spec on_b = passing(graph.edges, b, end, node, node + 1, graph.edges.size)
 
-  require is_sum(sum, a, b)
+  require is_sum(sum, a, b), sum.size == graph.edges.size
 
   claim subtotal(graph, trips, measure, destination + 1, trips.size)
-      .plus(passing(graph.edges, sum, end, node, node + 1, graph.edges.size))
+      .plus(passing_so_far(graph.edges, sum, end, node, graph.edges.size))
     == earlier.plus(on_a).plus(added.plus(on_b))
 
   split_trips(graph, trips, measure, destination, trips.size)
@@ -336,7 +407,7 @@ proof fn add_at_node(
   algebra.swap_middle(earlier, added, on_a, on_b)
 }
 
-spec fn is_sum(sum: [Fraction], a: [Fraction], b: [Fraction]) -> Bool {
+spec fn is_sum(sum: [Sum], a: [Sum], b: [Fraction]) -> Bool {
   a.size == sum.size
     and b.size == sum.size
     and every i, each in sum { each.value() == a[i].value().plus(b[i].value()) }
@@ -344,33 +415,34 @@ spec fn is_sum(sum: [Fraction], a: [Fraction], b: [Fraction]) -> Bool {
 
 proof fn add_passing(
   edges: [Edge],
-  a: [Fraction],
+  a: [Sum],
   b: [Fraction],
-  sum: [Fraction],
+  sum: [Sum],
   end: End,
   node: Int,
   count: Int,
 ) {
-  require is_sum(sum, a, b), count <= edges.size
+  require is_sum(sum, a, b), sum.size == edges.size, count <= edges.size
   decreases count
-  claim passing(edges, sum, end, node, node + 1, count)
-    == passing(edges, a, end, node, node + 1, count)
+  claim passing_so_far(edges, sum, end, node, count)
+    == passing_so_far(edges, a, end, node, count)
       .plus(passing(edges, b, end, node, node + 1, count))
 
   if count <= 0 { return }
   add_passing(edges, a, b, sum, end, node, count - 1)
   algebra.swap_middle(
-    passing(edges, a, end, node, node + 1, count - 1),
+    passing_so_far(edges, a, end, node, count - 1),
     passing(edges, b, end, node, node + 1, count - 1),
-    balance.value_at(a, count - 1),
+    a[count - 1].value(),
     balance.value_at(b, count - 1),
   )
 }
 
-proof fn add_moving(edges: [Edge], a: [Fraction], b: [Fraction], sum: [Fraction], count: Int) {
+proof fn add_moving(edges: [Edge], a: [Sum], b: [Fraction], sum: [Sum], count: Int) {
   require is_sum(sum, a, b), sum.size == edges.size, count <= edges.size
   decreases count
-  claim moving(edges, sum, count) == moving(edges, a, count).plus(moving(edges, b, count))
+  claim moving_so_far(edges, sum, count)
+    == moving_so_far(edges, a, count).plus(moving(edges, b, count))
 
   if count <= 0 { return }
   add_moving(edges, a, b, sum, count - 1)
@@ -378,7 +450,7 @@ proof fn add_moving(edges: [Edge], a: [Fraction], b: [Fraction], sum: [Fraction]
   algebra.distribute(minutes, x, y)
   algebra.commute(minutes, x.plus(y))
   algebra.swap_middle(
-    moving(edges, a, count - 1),
+    moving_so_far(edges, a, count - 1),
     moving(edges, b, count - 1),
     x.times(minutes),
     y.times(minutes),
