@@ -65,12 +65,16 @@ pub fn Fraction.compare(self, other: Fraction) -> Int {
 
 // Finding the common divisor of two long numbers is by far the slowest step here. So `add` and
 // `mul` cancel before they multiply (Knuth, 4.5.1), which avoids that whenever either fraction is
-// short. Zeros and ones are common enough to be worth testing for first.
+// short. Zeros, ones and equal denominators are common enough to be worth testing for first.
 pub fn Fraction.add(self, other: Fraction) -> Fraction {
   claim result.value() == @value().plus(other.value()) by { is_sum(result, self, other) }
 
   if @is_zero() { return other }
   if other.is_zero() { return self }
+  if @denominator == other.denominator {
+    sum = cancel(@numerator.add(other.numerator), @denominator)
+    return Fraction { numerator: sum.left, denominator: sum.right }
+  }
 
   // Whatever the sum has in common with its denominator is a factor of both denominators.
   parts = cancel(@denominator, other.denominator)
@@ -126,6 +130,10 @@ fn cancel(left: Nat, right: Nat) -> Canceled {
   }
 
   common = left.gcd(right)
+  if common.to_u64() == 1 {
+    return Canceled { common, left: copy left, right: copy right }
+  }
+
   Canceled { left: divide(left, common), right: divide(right, common), common }
 }
 
