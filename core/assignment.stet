@@ -216,11 +216,7 @@ fn total_each(take sums: List<Sum>) -> List<Fraction> {
   claim are_totals(result, old sums)
 
   var totals = List<Fraction>()
-  for at, sum in take sums {
-    invariant are_totals(totals, (old sums)[..at])
-
-    totals.push(sum.total())
-  }
+  for sum in take sums { totals.push(sum.total()) }
 
   totals
 }

@@ -57,7 +57,6 @@ pub fn Sum.total(take self) -> Fraction {
   }
 
   proof algebra.zero_and_one(total.value())
-  proof algebra.commute(total.value(), whole(0))
   match @canceling {
     :after_each_join => total
     :at_the_end => total.in_lowest_terms()
@@ -85,10 +84,7 @@ fn Fraction.add_without_canceling(self, other: Fraction) -> Fraction {
 }
 
 fn Fraction.in_lowest_terms(self) -> Fraction {
-  claim result.value() == @value() by {
-    is_made_of(result, @top(), @bottom())
-    is_made_of(self, @top(), @bottom())
-  }
+  claim result.value() == @value() by { is_made_of(result, @top(), @bottom()) }
 
   parts = cancel(@numerator, @denominator)
   Fraction { numerator: parts.left, denominator: parts.right }
