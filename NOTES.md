@@ -21,6 +21,8 @@ None.
    one.
 10. Rounding a line's load leaves its exact figures as they were.
 11. A whole figure is the nearest, unless moving it makes its stop add up.
+12. Every figure in a table is exact. Nothing is rounded or refused to make it quicker, periods
+    included.
 
 ## Other rules
 - Names are compared exactly, so "Home", "home" and "Home " are three nodes. The same goes for

@@ -150,10 +150,38 @@ one 16 times as large, 7 s. Exact fractions grow with the number of waits along 
 how much the frequencies differ. A grid of 22,500 nodes, with a wait at each and every period chosen
 to the second, takes 16 s. Rounding periods to whole minutes keeps the fractions shorter.
 
-A table takes one search for each destination that has travelers. With 400 stops, 100 lines and a
-row for every pair, that's about 4 s, or as long as a strategy and a spread for each destination.
-Its sums are longer fractions than any one spread's. If every period is chosen to the second and
-the lines cross at random, they run to tens of thousands of digits, and it takes over twice as long.
+A table takes one search for each destination that has travelers, and then has to add up what they
+give. With 400 stops on a street grid, 100 lines, periods in whole minutes and a row for every pair,
+that's about 4 s. **Some tables take much longer than their strategies and spreads:**
+
+| Input | A strategy and a spread for each destination | The table |
+|-|-|-|
+| The town, periods to the second | 12 s | 66 s |
+| The city, periods as divided | 1.6 s | 6.6 s |
+| The city, periods to the second | 1.2 s | 1.4 s |
+| The town, periods in whole minutes | 8 s | 16 s |
+
+The town has 400 stops, 100 lines of 40 stops that cross at random, and a row for every pair. The
+city has a grid of 40,000 stops, 800 lines, and a row from every stop to one destination. To time
+them on your own machine, run `stet build slow/tables.stet -o tmp/tables && tmp/tables`.
+
+**What makes a table slow is many different, finely given periods.** Each mix of lines that somebody
+waits for brings its own denominator, and an exact total needs them all. The town's waiting has half
+a million digits with periods to the second. It's worse with more destinations, more lines at a stop
+and more changes in a journey, while the number of travelers hardly matters.
+
+Periods finer than a second are the worst, and they're easy to make by accident. Dividing hours of
+service by trips, as in `once_every(17h / 131)`, gives a period to the microsecond. That's what "as
+divided" means above. With such periods the town takes about 150 s, and a city of 160,000 stops
+about 70 s.
+
+**To keep a table quick,** do one of these. The package never rounds a period for you.
+- Count every line's departures over the same period, with `per_hour(8)` or
+  `Frequency { departures: 131, period: 18h }`. That's the quickest. The town then takes 10 s and
+  the city 2 s, little more than their strategies and spreads.
+- Round periods to whole minutes, or at least to whole seconds. That changes the answers a little.
+- If the lines' hours differ and mustn't be rounded, write
+  `Frequency { departures: 131, period: 17h }` instead of dividing. The town then takes about 45 s.
 
 ## What's proved
 **Checked on every call.** The search isn't proved to find the best strategy. Instead `strategy_to`
@@ -202,6 +230,7 @@ core/optimality.stet.
 - `expected_minutes`, `wait_minutes`, `advice`, `choices` and `chance` never panic, whatever name or
   number they're given.
 - Adding, multiplying, inverting and comparing fractions is exact, given the claims of Stet's `big`.
+  So are the long sums in a table.
 - The search always ends, and no index or division in the package's own code can panic. That leaves
   the check above, and a few checks on the answers of `big`, whose `gcd` is only tested.
 
@@ -215,8 +244,10 @@ core/optimality.stet.
 - That the travelers in a line's load get off at the stops that their advice names.
 - That a table's loads are the sum of its rows' spreads, how its minutes divide into waiting, riding
   and walking, and its boardings.
-- Which of a stop's two figures `rounded` moves, and that it never has more get off than were
-  aboard.
+- Which of a stop's two figures `rounded` moves, and that for a load from `loads` or `assign`, it
+  never has more get off than were aboard.
+- That a table of a small town or city takes at most eight times as long as its strategies and
+  spreads.
 - Which failure a call gives and its message, and what `once_every` and `per_hour` make.
 - That fractions are in lowest terms, so that `==` compares their values, and that they print and
   round to floats and decimals correctly.
