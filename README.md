@@ -104,7 +104,7 @@ makes its stop add up. If neither figure's would, both stay at the nearest.
 | `strategy.expected_minutes(node)` | The time to the destination, waits included, or none if there's no way there. |
 | `strategy.wait_minutes(node)` | The wait at just that node. |
 | `strategy.advice(node)` | The edges and lines to accept there, in the order in which they were added. Each has where it leads or where to get off, and its chance. |
-| `strategy.choices(node)` | Just the edges among those. Where lines are accepted too, these chances add up to less than one. |
+| `strategy.choices(node)` | Just the edges among those. Where lines are accepted too, these chances add up to less than one. It and `spread` will always leave lines out, since no version may break an existing program. |
 | `strategy.chance(edge)` | The chance of leaving by an edge, for a traveler who is at its start. |
 | `strategy.spread([(origin, travelers), …])` | The expected number of travelers on each edge and at each node. For one traveler, that's the chance that the journey uses each. |
 | `strategy.loads([(origin, travelers), …])` | The same spread, with `by_line` too. For each line by name, that has `on` and `off` for each stop, and `riding` for each stretch. |
@@ -219,6 +219,8 @@ the advice without its lines, so where there are lines, it isn't enough to trave
    met rule 7 still does. Every figure is the nearest, with a half going up, unless rounding the
    number on or the number off the other way makes a stop add up that otherwise wouldn't. Then just
    one of the two is moved, and the stop adds up. That holds of a load that was built by hand too.
+10. Adding, multiplying, inverting and comparing fractions is exact, given the claims of Stet's
+    `big`. So are the long sums in a table.
 
 The claims on each call, including rules 6 to 9, are in hyperpath.stet, lines.stet and trips.stet.
 Rules 1 to 5 are in proved.stet, and the proof that no other way is quicker is in
@@ -229,8 +231,6 @@ core/optimality.stet.
   given, and a refused one changes nothing. A line adds no edge id, and no name but its stops.
 - `expected_minutes`, `wait_minutes`, `advice`, `choices` and `chance` never panic, whatever name or
   number they're given.
-- Adding, multiplying, inverting and comparing fractions is exact, given the claims of Stet's `big`.
-  So are the long sums in a table.
 - The search always ends, and no index or division in the package's own code can panic. That leaves
   the check above, and a few checks on the answers of `big`, whose `gcd` is only tested.
 
