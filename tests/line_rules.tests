@@ -3,7 +3,7 @@ import hyperpath { Fraction, Move, Strategy }
 import random
 import ./model { Exact, Ride, exact, exact_of, is_no_worse, time_aboard, time_by }
 import ./rules { times_of }
-import ./samples { Numbers, Route, Sample, town }
+import ./samples { Numbers, Route, Sample, town, with_ties }
 
 test "the advice keeps every rule in a network with lines" (numbers: Numbers, seed: u32) {
   expect_rules(town(numbers, seed))
@@ -23,18 +23,6 @@ test "adding a line never makes a time worse" (numbers: Numbers, seed: u32) {
 test "the lines' loads are those of travelers who follow the advice" (numbers: Numbers, seed: u32) {
   expect_loads(town(numbers, seed), seed)
   expect_loads(with_ties(seed), seed)
-}
-
-// Every time is 0, 1 or 2 minutes, and every period is 1 or 2.
-pub fn with_ties(seed: Int) -> Sample {
-  var sample = town(:round, seed), rng = random.new(seed)
-  for edit link in sample.links { link.time = rng.below(3) * 1m }
-  for edit route in sample.routes {
-    route.frequency.period = rng.between(1, 2) * 1m
-    for edit ride in route.rides { ride = rng.below(3) * 1m }
-  }
-
-  sample
 }
 
 fn number_in(name: Str) -> Size { name.to_int() else panic("names are numbers") }

@@ -1,41 +1,8 @@
 // Worked examples of lines, which use the package as a caller does.
-import hyperpath {
-  Choice, Fraction, Loads, Move, Network, Strategy, UnknownEdge, UnknownNode, once_every, per_hour,
-}
+import hyperpath { Choice, Fraction, Move, Network, UnknownEdge, UnknownNode, once_every, per_hour }
+import ./describe { advice, counts, load, refusals }
+import ./networks { red, ring }
 import ./paper
-
-pub fn red() -> Network {
-  var network = Network.new()
-  network.add_line("Red", ["A", "B", "C"], [5m, 5m], once_every(10m))
-  network
-}
-
-pub fn ring() -> Network {
-  var network = Network.new()
-  network.add_line("Ring", ["A", "B", "C", "A"], [4m, 4m, 4m], once_every(10m))
-  network
-}
-
-// Describes a node's advice, as in "edge 0 to C: 1/3, Red to C: 2/3".
-fn advice(strategy: Strategy, at: Str) -> Text {
-  strategy.advice(at)
-    .map(move => match move.way {
-      :edge(id) => "edge {id} to {move.to}: {move.chance}"
-      :line(name) => "{name} to {move.to}: {move.chance}"
-    })
-    .join(", ")
-}
-
-// Describes a line's load, as in "on [6, 0], off [0, 6], riding [6]".
-pub fn load(loads: Loads, name: Str) -> Text {
-  line = loads.by_line.get(name) else panic("every line is listed")
-  "on {line.on}, off {line.off}, riding {line.riding}"
-}
-
-// Describes the nodes' counts, as in "A 6, B 0".
-pub fn counts(loads: Loads) -> Text {
-  loads.by_node.keys().sorted().map(name => "{name} {loads.by_node[name]}").join(", ")
-}
 
 test "the four lines of Spiess and Florian have the times and chances in their paper" {
   strategy = paper.with_lines().strategy_to("B")
@@ -196,25 +163,16 @@ test "a strategy doesn't know the lines that were added afterward" {
 }
 
 test "a strategy says that a node wasn't there yet, and a table that it isn't there" {
-  var network = Network.new(), messages = List<Text>()
+  var network = Network.new()
   network.add_line("Red", ["A", "B"], [5m], once_every(10m))
   strategy = network.strategy_to("B")
   network.add_walk("C", "B", 3m)
 
-  _ = strategy.expected_minutes("C") catch e { messages.push("{e}") }
-  _ = strategy.wait_minutes("C") catch e { messages.push("{e}") }
-  _ = strategy.advice("C") catch e { messages.push("{e}") }
-  _ = strategy.choices("C") catch e { messages.push("{e}") }
-  _ = strategy.spread([("C", 1)]) catch e { messages.push("{e}") }
-  _ = strategy.loads([("C", 1)]) catch e { messages.push("{e}") }
-  expect messages.size == 6
-  for message in messages {
-    expect message == "the network had no node named C when the strategy was asked for"
-  }
-
+  expect refusals(strategy, "C", travelers: 1)
+    == List.filled(6, "the network had no node named C when the strategy was asked for")
   expect network.strategy_to("B").expected_minutes("C") == Fraction(3)
 
-  messages.clear()
+  var messages = List<Text>()
   _ = network.strategy_to("Z") catch e { messages.push("{e}") }
   _ = network.assign([("A", "Z", 1)]) catch e { messages.push("{e}") }
   expect messages == [

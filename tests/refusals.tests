@@ -1,20 +1,9 @@
 // A strategy outlives changes to its network, so what it says when it refuses a name or an id has
 // to stay true of a network that has grown since.
-import hyperpath { Strategy, per_hour }
+import hyperpath { per_hour }
 import random
+import ./describe { refusals }
 import ./samples { Numbers, town }
-
-// Returns what's said by each call that takes a name and refuses this one.
-fn refusals(strategy: Strategy, name: Str) -> List<Text> {
-  var messages = List<Text>()
-  _ = strategy.expected_minutes(name) catch e { messages.push("{e}") }
-  _ = strategy.wait_minutes(name) catch e { messages.push("{e}") }
-  _ = strategy.advice(name) catch e { messages.push("{e}") }
-  _ = strategy.choices(name) catch e { messages.push("{e}") }
-  _ = strategy.spread([(name, 0)]) catch e { messages.push("{e}") }
-  _ = strategy.loads([(name, 0)]) catch e { messages.push("{e}") }
-  messages
-}
 
 test "a refusal is true however the network has grown" (numbers: Numbers, seed: u32) {
   var network = town(numbers, seed).network(), rng = random.new(seed)
@@ -34,7 +23,7 @@ test "a refusal is true however the network has grown" (numbers: Numbers, seed: 
   now = network.assign([]).loads
   for name in names {
     was_missing = "the network had no node named {name} when the strategy was asked for"
-    expect refusals(strategy, name)
+    expect refusals(strategy, name, travelers: 0)
       == List.filled(if known.by_node.has(name) { 0 } else { 6 }, was_missing)
 
     // These two ask the network as it is now.

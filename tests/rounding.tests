@@ -1,15 +1,11 @@
 // Lines' loads in whole travelers.
-import hyperpath { Fraction, LineLoad, Loads, Network, once_every }
+import hyperpath { Fraction, LineLoad, Network, once_every }
 import random
 import /core/fraction { of_whole }
-import ./line_rules { with_ties }
-import ./lines { load, red, ring }
+import ./describe { line_load, load, rounded }
+import ./networks { red, ring }
 import ./paper
-import ./samples { Numbers, Sample, town }
-
-fn describe(line: LineLoad) -> Text { "on {line.on}, off {line.off}, riding {line.riding}" }
-
-fn rounded(loads: Loads, name: Str) -> Text { describe(loads.by_line[name].rounded()) }
+import ./samples { Numbers, Sample, town, with_ties }
 
 // The line Red, beside a service from A to C.
 fn red_and_service(time: Duration, period: Duration) -> Network {
@@ -84,7 +80,7 @@ fn in_tenths(arriving: Int, on: Int, off: Int) -> Text {
     riding: [arriving, leaving].map(tenths => Fraction(tenths, 10)),
   }
 
-  describe(exact.rounded())
+  line_load(exact.rounded())
 }
 
 test "a stop that wouldn't add up is mended by the figure that's then less wrong" {
@@ -109,12 +105,12 @@ test "a load that a caller made up, and that doesn't balance, is still within on
     riding: [Fraction(15, 2)],
   }
 
-  expect describe(made_up.rounded()) == "on [2, 0], off [0, 30], riding [8]"
+  expect line_load(made_up.rounded()) == "on [2, 0], off [0, 30], riding [8]"
 }
 
 // Rounds a line of two stops, whose counts needn't agree.
 fn by_hand(on: Fraction, riding: Fraction, off: Fraction) -> Text {
-  describe(LineLoad { on: [on, Fraction(0)], off: [Fraction(0), off], riding: [riding] }.rounded())
+  line_load(LineLoad { on: [on, Fraction(0)], off: [Fraction(0), off], riding: [riding] }.rounded())
 }
 
 test "a half goes up where going down would mend nothing" {

@@ -106,6 +106,18 @@ pub fn town(numbers: Numbers, seed: Int) -> Sample {
   Sample { node_count, links, routes }
 }
 
+// Every time is 0, 1 or 2 minutes, and every period is 1 or 2.
+pub fn with_ties(seed: Int) -> Sample {
+  var sample = town(:round, seed), rng = random.new(seed)
+  for edit link in sample.links { link.time = rng.below(3) * 1m }
+  for edit route in sample.routes {
+    route.frequency.period = rng.between(1, 2) * 1m
+    for edit ride in route.rides { ride = rng.below(3) * 1m }
+  }
+
+  sample
+}
+
 // A third of these are rings.
 pub fn Numbers.route(self, node_count: Size, edit rng: Rng) -> Route {
   var stops: List<Size> = List.filled_by(node_count, node => node)

@@ -1,13 +1,7 @@
 // Worked examples, which use the package as a caller does.
-import hyperpath {
-  Choice, Fraction, Network, Strategy, UnknownEdge, UnknownNode, once_every, per_hour,
-}
+import hyperpath { Choice, Fraction, Network, UnknownEdge, UnknownNode, once_every, per_hour }
+import ./describe { choices }
 import ./paper
-
-// Describes a node's choices, as in "0: 1/2, 1: 1/2".
-fn advice(strategy: Strategy, at: Str) -> Text {
-  strategy.choices(at).map(choice => "{choice.edge}: {choice.chance}").join(", ")
-}
 
 test "the example of Spiess and Florian has the times and chances in their paper" {
   strategy = paper.network().strategy_to("B")
@@ -20,9 +14,9 @@ test "the example of Spiess and Florian has the times and chances in their paper
     Choice { edge: 1, to: "X on 2", chance: Fraction(1, 2) },
   ]
 
-  expect advice(strategy, "X on 2") == "4: 1"
-  expect advice(strategy, "X") == "3: 5/7, 5: 2/7"
-  expect advice(strategy, "Y") == "7: 1/6, 9: 5/6"
+  expect choices(strategy, "X on 2") == "4: 1"
+  expect choices(strategy, "X") == "3: 5/7, 5: 2/7"
+  expect choices(strategy, "Y") == "7: 1/6, 9: 5/6"
 }
 
 test "a slower service is accepted up to the point where it ties, and not a microsecond more" {
@@ -40,7 +34,7 @@ test "a tie is seen where floats would miss it" {
   var network = Network.new()
   network.add_service("A", "C", 12s, once_every(6s))
   network.add_service("A", "C", 18s, once_every(6s))
-  expect advice(network.strategy_to("C"), "A") == "0: 1/2, 1: 1/2"
+  expect choices(network.strategy_to("C"), "A") == "0: 1/2, 1: 1/2"
 }
 
 test "a walk takes everybody if it beats or ties waiting, and otherwise nobody" {
@@ -49,7 +43,7 @@ test "a walk takes everybody if it beats or ties waiting, and otherwise nobody" 
   network.add_service("A", "B", 5m, once_every(10m))
   network.add_walk("A", "B", 15m + excess)
   strategy = network.strategy_to("B")
-  expect advice(strategy, "A") == if excess <= 0us { "1: 1" } else { "0: 1" }
+  expect choices(strategy, "A") == if excess <= 0us { "1: 1" } else { "0: 1" }
   expect strategy.wait_minutes("A") == Fraction(if excess <= 0us { 0 } else { 10 })
 }
 
@@ -58,7 +52,7 @@ test "of two equal walks, the first that was added is taken" {
   network.add_walk("A", "C", 2m)
   network.add_walk("A", "B", 5m)
   network.add_walk("C", "B", 3m)
-  expect advice(network.strategy_to("B"), "A") == "0: 1"
+  expect choices(network.strategy_to("B"), "A") == "0: 1"
 }
 
 test "nobody boards just to step off again, though that ties" {
@@ -68,7 +62,7 @@ test "nobody boards just to step off again, though that ties" {
   network.add_service("A", "A", 0s, per_hour(60))
   network.add_service("A", "B", 5m, per_hour(6))
   strategy = network.strategy_to("B")
-  expect advice(strategy, "A") == "3: 1"
+  expect choices(strategy, "A") == "3: 1"
   expect strategy.expected_minutes("aboard") == Fraction(15)
 }
 
@@ -78,7 +72,7 @@ test "boarding takes no time, and is still accepted if the ride ties" {
   network.add_service("A", "aboard", 0s, per_hour(6))
   network.add_walk("aboard", "A", 0s)
   network.add_walk("aboard", "B", 15m)
-  expect advice(network.strategy_to("B"), "A") == "0: 1/2, 1: 1/2"
+  expect choices(network.strategy_to("B"), "A") == "0: 1/2, 1: 1/2"
 }
 
 test "every line whose ride ties is boarded, wherever it comes among the edges" {
@@ -157,7 +151,7 @@ test "two times that round to the same float are still told apart" {
   var network = Network.new()
   network.add_walk("A", "B", long + 1us)
   network.add_walk("A", "B", long)
-  expect advice(network.strategy_to("B"), "A") == "1: 1"
+  expect choices(network.strategy_to("B"), "A") == "1: 1"
 }
 
 test "a refusal says what's wrong" {

@@ -1,17 +1,12 @@
 // Tables of trips: worked examples, and generated ones.
-import hyperpath { Assignment, BadTrip, Fraction, Loads, Network, once_every }
+import hyperpath { BadTrip, Fraction, Loads, Network, once_every }
 import random
 import /test/tables { Periods }
-import ./line_rules { with_ties }
-import ./lines { counts, load, red, ring }
+import ./describe { counts, load, totals }
 import ./model { exact, exact_of, in_minutes }
+import ./networks { red, ring }
 import ./paper
-import ./samples { Numbers, Sample, town }
-
-fn totals(answer: Assignment) -> Text {
-  "waiting {answer.waiting_minutes}, riding {answer.riding_minutes}, "
-    + "walking {answer.walking_minutes}, boardings {answer.boardings}"
-}
+import ./samples { Numbers, Sample, town, with_ties }
 
 fn paper_table() -> List<(Str, Str, Int)> {
   [("A", "B", 120), ("B", "A", 5), ("X", "B", 70), ("A", "X", 10), ("Y", "Y", 3), ("B", "X", 0)]
