@@ -1,9 +1,37 @@
-// A strategy outlives changes to its network, so what it says when it refuses a name or an id has
-// to stay true of a network that has grown since.
-import hyperpath { per_hour }
+// What a call says when several things are wrong, or when the network has grown since its strategy
+// was found.
+import hyperpath { BadOrigin, Fraction, Network, UnknownNode, per_hour }
 import random
 import ./describe { refusals }
+import ./networks { red }
 import ./samples { Numbers, town }
+
+test "a call with two things wrong is refused for the one that it looks at first" {
+  var network = red(), message = ""
+  expect network.add_service("A", "B", -1m, per_hour(-1)) fails :negative_departures
+  expect network.add_line("Blue", ["A", "B"], [-1m], per_hour(-1)) fails :negative_ride_time
+  _ = network.assign([("Y", "Z", -1)]) catch e { message = "{e}" }
+  expect message == "row 0 of the table: the network has no node named Y"
+
+  strategy = network.strategy_to("B")
+  expect strategy.loads([("Z", -1)]) fails UnknownNode { name: "Z" }
+  expect strategy.loads([("C", -1)]) fails BadOrigin.negative_travelers("C")
+  expect strategy.loads([("C", 1), ("Z", 1)]) fails BadOrigin.cut_off("C")
+}
+
+test "a strategy doesn't know of a way that was added afterward" {
+  var network = Network.new()
+  network.add_walk("B", "A", 3m)
+  strategy = network.strategy_to("B")
+  network.add_walk("A", "B", 3m)
+
+  expect strategy.expected_minutes("A") is none
+  expect refusals(strategy, "A", travelers: 1)
+    == List.filled(2, "travelers from A have no way to the destination")
+  expect strategy.spread([("A", 1)]) fails BadOrigin.cut_off("A")
+  expect strategy.loads([("A", 1)]) fails BadOrigin.cut_off("A")
+  expect network.strategy_to("B").expected_minutes("A") == Fraction(3)
+}
 
 test "a refusal is true however the network has grown" (numbers: Numbers, seed: u32) {
   var network = town(numbers, seed).network(), rng = random.new(seed)

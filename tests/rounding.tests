@@ -2,7 +2,7 @@
 import hyperpath { Fraction, LineLoad, Network, once_every }
 import random
 import /core/fraction { of_whole }
-import ./describe { line_load, load, rounded }
+import ./describe { line_load, load, rounded, totals }
 import ./networks { red, ring }
 import ./paper
 import ./samples { Numbers, Sample, town, with_ties }
@@ -60,6 +60,18 @@ test "a ring's whole figures stay as they are" {
   loads = ring().assign([("C", "B", 6)]).loads
   expect rounded(loads, "Ring") == "on [6, 0, 6, 0], off [0, 6, 0, 6], riding [6, 0, 6]"
   expect loads.by_line["Ring"].rounded() == loads.by_line["Ring"]
+}
+
+test "a ring's sheet adds up where halves get on and off" {
+  var network = ring()
+  network.add_service("A", "B", 4m, once_every(10m))
+  network.add_service("B", "A", 8m, once_every(10m))
+  network.add_service("C", "A", 4m, once_every(10m))
+  answer = network.assign([("C", "B", 3), ("B", "A", 1)])
+  expect totals(answer) == "waiting 35, riding 32, walking 0, boardings 7"
+  expect load(answer.loads, "Ring")
+    == "on [3/2, 1/2, 3/2, 0], off [0, 3/2, 0, 2], riding [3/2, 1/2, 2]"
+  expect rounded(answer.loads, "Ring") == "on [2, 1, 1, 0], off [0, 2, 0, 2], riding [2, 1, 2]"
 }
 
 test "no traveler is made up where two halves get on" {

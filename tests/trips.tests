@@ -1,5 +1,5 @@
 // Tables of trips: worked examples, and generated ones.
-import hyperpath { BadTrip, Fraction, Loads, Network, once_every }
+import hyperpath { BadTrip, Fraction, Frequency, Loads, Network, once_every, per_hour }
 import random
 import /test/tables { Periods }
 import ./describe { counts, load, totals }
@@ -92,6 +92,63 @@ test "a pair that's listed twice counts twice, even past the largest Int" {
     red().assign([("A", "C", most), ("C", "B", 1), ("C", "A", 2), ("A", "C", most), ("C", "B", 1)])
   expect answer.boardings == Fraction(most).add(Fraction(most))
   expect answer.unserved == [("C", "B", 1), ("C", "A", 2), ("C", "B", 1)]
+}
+
+test "names that differ in case or by a space are different, and a line may share a node's" {
+  var network = Network.new()
+  network.add_walk("Home", "home", 1m)
+  network.add_walk("home", "Home ", 2m)
+  for name in ["Home", "home"] {
+    network.add_line(name, ["Home ", "Work"], [5m], once_every(10m))
+  }
+
+  strategy = network.strategy_to("Work")
+  expect strategy.expected_minutes("Home") == Fraction(13)
+  expect strategy.expected_minutes("home") == Fraction(12)
+  expect strategy.expected_minutes("Home ") == Fraction(10)
+
+  answer = network.assign([("Home", "Work", 4)])
+  expect load(answer.loads, each("Home", "home")) == "on [2, 0], off [0, 2], riding [2]"
+  expect totals(answer) == "waiting 20, riding 20, walking 12, boardings 4"
+}
+
+test "where everybody walks, nobody waits, rides or boards" {
+  var network = Network.new()
+  network.add_line("Closed", ["A", "B", "C"], [1m, 1m], per_hour(0))
+  network.add_walk("A", "B", 7m)
+  answer = network.assign([("A", "B", 3), ("A", "C", 2), ("C", "C", 4)])
+  expect totals(answer) == "waiting 0, riding 0, walking 21, boardings 0"
+  expect answer.unserved == [("A", "C", 2)]
+  expect counts(answer.loads) == "A 3, B 3, C 4"
+  expect load(answer.loads, "Closed") == "on [0, 0, 0], off [0, 0, 0], riding [0, 0]"
+}
+
+fn table_with(frequency: Frequency) -> Text {
+  var network = Network.new()
+  network.add_line("Red", ["A", "B"], [5m], frequency)
+  totals(network.assign([("A", "B", 131)]))
+}
+
+test "no period is rounded" {
+  expect table_with(Frequency { departures: 131, period: 17h })
+    == "waiting 1020, riding 655, walking 0, boardings 131"
+  expect table_with(once_every(467_175_572us))
+    == "waiting 15299999983/15000000, riding 655, walking 0, boardings 131"
+}
+
+test "a copy is a network of its own" {
+  first = red()
+  var second = copy first
+  second.add_line("Blue", ["A", "C"], [8m], once_every(10m))
+
+  alone = first.assign([("A", "C", 10)])
+  expect totals(alone) == "waiting 100, riding 100, walking 0, boardings 10"
+  expect alone.loads.by_line.keys() == ["Red"]
+
+  both = second.assign([("A", "C", 10)])
+  expect totals(both) == "waiting 50, riding 90, walking 0, boardings 10"
+  expect load(both.loads, "Red") == "on [5, 0, 0], off [0, 0, 5], riding [5, 5]"
+  expect load(both.loads, "Blue") == "on [5, 0], off [0, 5], riding [5]"
 }
 
 test "a table is the sum of its rows' spreads, and takes their time" (numbers: Numbers, seed: u32) {
