@@ -89,6 +89,13 @@ pub fn boarding_at(route: Route, node: Int) -> Size? {
   route.stops[..route.rides.size].find_where(stop => stop == node)
 }
 
+// The positions where a traveler between two nodes gets on and off.
+pub fn trip_on(route: Route, from: Int, to: Size) -> (Int, Int) {
+  on = boarding_at(route, from) else panic("the line leaves from here")
+  later = route.stops[on + 1..].find(to) else panic("the line goes on to there")
+  (on, on + 1 + later)
+}
+
 // The lines from a node that do run, and that go on to a node with a time.
 pub fn lines_from(routes: [Route], times: [Exact?], node: Int) -> List<Ride> {
   var rides = List<Ride>()

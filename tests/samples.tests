@@ -34,6 +34,8 @@ pub fn Sample.network(self) -> Network {
   network
 }
 
+pub fn number_in(name: Str) -> Size { name.to_int() else panic("names are numbers") }
+
 pub fn Sample.plus(self, link: Link) -> Sample { Sample { ..self, links: @links + [link] } }
 
 // Small networks have few nodes and few distinct numbers, so that loops, parallel edges, edges that
