@@ -2,17 +2,18 @@
 // to bring every traveler to the destination. It prints how long each took.
 import hyperpath { Fraction, Frequency, Loads, Network, once_every, per_hour }
 import random
+import ./tables { Table }
 
 data TravelersLost { arrived: Text }
 data WrongTotal { minutes: Text }
 data UnbalancedLine { name: Text }
 
 fn main() {
-  run("city", city(100), "50,50", grid_names(100))
+  run("streets of edges", streets_of_edges(100), "50,50", grid_names(100))
   run("grid", grid(60), "0,0", grid_names(60))
   run("chain", chain(2_000), "0", ["2000"])
   run("hub", hub(2_000), "end", ["hub"])
-  run_table(20)
+  run_table("streets of lines", streets_of_lines(20), grid_names(20))
 }
 
 fn run(title: Str, network: Network, destination: Str, origins: [Text]) {
@@ -28,35 +29,25 @@ fn run(title: Str, network: Network, destination: Str, origins: [Text]) {
   Console.print("  strategy in {solved - start}, spread in {finished - solved}")
 }
 
-// Loads a row for every pair of stops, and then does the same work a destination at a time.
-fn run_table(size: Size) {
-  network = town(size)
-  names = grid_names(size)
-  var rows = List<(Str, Str, Int)>()
-  for from in names {
-    for to in names { rows.push((from, to, 3)) }
-  }
-
-  start = Clock.monotonic()
-  answer = network.assign(rows)
-  assigned = Clock.monotonic()
-  var promised = Fraction(0)
-  for to in names {
-    strategy = network.strategy_to(to)
-    _ = strategy.spread(names.map(from => (from[..], 3)))
-    var minutes = Fraction(0)
-    for from in names {
-      minutes = minutes.add(strategy.expected_minutes(from) else panic("the town is connected"))
-    }
-
-    promised = promised.add(minutes.mul(Fraction(3)))
-  }
-
+// Loads a row for every pair of stops. The travelers have to spend just their expected times.
+fn run_table(title: Str, take network: Network, stops: [Text]) {
+  table = Table { network, stops, destinations: stops }
+  timing = table.time()
+  answer = timing.answer
   spent = answer.waiting_minutes.add(answer.riding_minutes).add(answer.walking_minutes)
-  if spent != promised { fail WrongTotal { minutes: spent.to_fixed(9) } }
-  Console.print("town: {names.size} stops, {answer.loads.by_line.size} lines, {rows.size} rows")
-  Console.print("  table in {assigned - start}, one by one in {Clock.monotonic() - assigned}")
+  if spent != promised_minutes(table) { fail WrongTotal { minutes: spent.to_fixed(9) } }
+  Console.print("{title}: {stops.size} stops, {answer.loads.by_line.size} lines")
+  Console.print("  {timing}")
   round_lines(answer.loads)
+}
+
+fn promised_minutes(table: Table) -> Fraction {
+  each_destination = table.destinations.map(to => {
+    strategy = table.network.strategy_to(to)
+    total(table.stops.map(from => strategy.expected_minutes(from) else panic("there's a way")))
+  })
+
+  total(each_destination).mul(Fraction(tables.travelers))
 }
 
 // As many whole travelers have to get off each line as got on.
@@ -78,7 +69,7 @@ fn total(figures: [Fraction]) -> Fraction {
 
 // Every street has a line in each direction, and half of those that run across have an express
 // too. Travelers can also walk across.
-fn town(size: Size) -> Network {
+fn streets_of_lines(size: Size) -> Network {
   var network = Network.new(), rng = random.new(4)
   for street in 0..size {
     across = List.filled_by(size, i => "{street},{i}")
@@ -109,7 +100,7 @@ fn grid_names(size: Size) -> List<Text> {
 
 // Every street has a line in each direction, with a node for being aboard at each stop. Travelers
 // can also walk along any street.
-fn city(size: Size) -> Network {
+fn streets_of_edges(size: Size) -> Network {
   var network = Network.new(), rng = random.new(1)
   for street in 0..size {
     across = List.filled_by(size, i => "{street},{i}")

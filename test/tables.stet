@@ -2,7 +2,9 @@
 import hyperpath { Assignment, Frequency, Network, once_every }
 import random { Rng }
 
-// Three travelers go from every stop to each destination.
+pub const travelers = 3
+
+// That many travelers go from every stop to each destination.
 pub data Table { network: Network, stops: List<Text>, destinations: List<Text> }
 
 // How finely the lines' periods are given.
@@ -63,14 +65,14 @@ pub data Timing { answer: Assignment, as_table: Duration, one_by_one: Duration }
 pub fn Table.time(self) -> Timing {
   var rows = List<(Str, Str, Int)>()
   for from in @stops {
-    for to in @destinations { rows.push((from, to, 3)) }
+    for to in @destinations { rows.push((from, to, travelers)) }
   }
 
   start = Clock.monotonic()
   answer = @network.assign(rows)
   assigned = Clock.monotonic()
   for to in @destinations {
-    _ = @network.strategy_to(to).loads(@stops.map(from => (from[..], 3)))
+    _ = @network.strategy_to(to).loads(@stops.map(from => (from[..], travelers)))
   }
 
   Timing { answer, as_table: assigned - start, one_by_one: Clock.monotonic() - assigned }

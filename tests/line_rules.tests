@@ -3,10 +3,10 @@ import hyperpath { Fraction }
 import random
 import ./checks { expect_no_worse, expect_rules }
 import ./model { trip_on }
-import ./samples { Numbers, Sample, number_in, town, with_ties }
+import ./samples { Numbers, Sample, many_lines, number_in, with_ties }
 
 test "the advice keeps every rule in a network with lines" (numbers: Numbers, seed: u32) {
-  expect_rules(town(numbers, seed), 0)
+  expect_rules(many_lines(numbers, seed), 0)
 }
 
 test "the advice keeps every rule where lines often tie" {
@@ -14,14 +14,14 @@ test "the advice keeps every rule where lines often tie" {
 }
 
 test "adding a line never makes a time worse" (numbers: Numbers, seed: u32) {
-  sample = town(numbers, seed)
+  sample = many_lines(numbers, seed)
   var rng = random.new(seed + 1)
   larger = Sample { ..sample, routes: sample.routes + [numbers.route(sample.node_count, edit rng)] }
   expect_no_worse(sample, larger, 0)
 }
 
 test "the lines' loads are those of travelers who follow the advice" (numbers: Numbers, seed: u32) {
-  expect_loads(town(numbers, seed), seed)
+  expect_loads(many_lines(numbers, seed), seed)
   expect_loads(with_ties(seed), seed)
 }
 

@@ -4,7 +4,7 @@ import hyperpath { BadOrigin, Fraction, Network, UnknownNode, per_hour }
 import random
 import ./describe { refusals }
 import ./networks { red }
-import ./samples { Numbers, town }
+import ./samples { Numbers, many_lines }
 
 test "a call with two things wrong is refused for the one that it looks at first" {
   var network = red(), message = ""
@@ -34,7 +34,7 @@ test "a strategy doesn't know of a way that was added afterward" {
 }
 
 test "a refusal is true however the network has grown" (numbers: Numbers, seed: u32) {
-  var network = town(numbers, seed).network(), rng = random.new(seed)
+  var network = many_lines(numbers, seed).network(), rng = random.new(seed)
   strategy = network.strategy_to("0")
   known = network.assign([]).loads
 

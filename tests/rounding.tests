@@ -5,7 +5,7 @@ import /core/fraction { of_whole }
 import ./describe { line_load, load, rounded, totals }
 import ./networks { red, ring }
 import ./paper
-import ./samples { Numbers, Sample, town, with_ties }
+import ./samples { Numbers, Sample, many_lines, with_ties }
 
 // The line Red, beside a service from A to C.
 fn red_and_service(time: Duration, period: Duration) -> Network {
@@ -206,7 +206,7 @@ fn best_figures(
 }
 
 test "the lines of generated tables are rounded by the rules" (numbers: Numbers, seed: u32) {
-  expect_rules_of_table(town(numbers, seed), seed)
+  expect_rules_of_table(many_lines(numbers, seed), seed)
   expect_rules_of_table(with_ties(seed), seed)
 }
 

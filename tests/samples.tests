@@ -96,7 +96,7 @@ pub fn varied(numbers: Numbers, seed: Int, most_nodes: Size = 24) -> Sample {
 }
 
 // A network with many lines and few other edges.
-pub fn town(numbers: Numbers, seed: Int) -> Sample {
+pub fn many_lines(numbers: Numbers, seed: Int) -> Sample {
   var rng = random.new(seed)
   node_count = rng.between(2, 9)
   links = List.filled_by(rng.below(node_count + 1), _ => {
@@ -110,7 +110,7 @@ pub fn town(numbers: Numbers, seed: Int) -> Sample {
 
 // Every time is 0, 1 or 2 minutes, and every period is 1 or 2.
 pub fn with_ties(seed: Int) -> Sample {
-  var sample = town(:round, seed), rng = random.new(seed)
+  var sample = many_lines(:round, seed), rng = random.new(seed)
   for edit link in sample.links { link.time = rng.below(3) * 1m }
   for edit route in sample.routes {
     route.frequency.period = rng.between(1, 2) * 1m

@@ -6,7 +6,7 @@ import ./describe { counts, load, totals }
 import ./model { exact, exact_of, in_minutes }
 import ./networks { red, ring }
 import ./paper
-import ./samples { Numbers, Sample, town, with_ties }
+import ./samples { Numbers, Sample, many_lines, with_ties }
 
 fn paper_table() -> List<(Str, Str, Int)> {
   [("A", "B", 120), ("B", "A", 5), ("X", "B", 70), ("A", "X", 10), ("Y", "Y", 3), ("B", "X", 0)]
@@ -152,7 +152,7 @@ test "a copy is a network of its own" {
 }
 
 test "a table is the sum of its rows' spreads, and takes their time" (numbers: Numbers, seed: u32) {
-  expect_sum(town(numbers, seed), seed)
+  expect_sum(many_lines(numbers, seed), seed)
   expect_sum(with_ties(seed), seed)
 }
 
