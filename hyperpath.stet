@@ -5,7 +5,7 @@ pub module
 // This covers the modules in core/ too, so no index or division there can surprise a caller.
 must only panic explicitly
 
-part lines, trips, proofs/loads
+part lines, trips, whole_travelers, proofs/loads, proofs/whole_travelers
 
 import big { Nat }
 import ./core/algebra
