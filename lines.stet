@@ -1,4 +1,4 @@
-// Lines, which travelers can stay aboard from stop to stop.
+// Adding lines, which travelers can stay aboard from stop to stop.
 part of hyperpath
 
 pub type BadLine =
@@ -112,46 +112,6 @@ fn Network.lay(edit self, take line: Line) {
   @lines.push(line)
 }
 
-// Expected numbers of travelers on one line. `on` and `off` go stop by stop, and `riding` has the
-// load from each stop to the next. A ring's first stop is its last too, so it's there twice.
-pub data LineLoad { on: List<Fraction>, off: List<Fraction>, riding: List<Fraction> }
-
-fn load_of(line: Line, counted: Flow) -> LineLoad {
-  proved require line.first_node + line.rides.size <= counted.nodes.size
-  proved require line.first_edge + 3 * line.rides.size - 1 <= counted.edges.size
-  claim result.is_read_from(line, counted)
-
-  stretches = line.rides.size
-  var on = List.filled_by(stretches, i => counted.edges[line.getting_on(i)])
-  var off = List.filled_by(stretches, i => counted.edges[line.getting_off(i)])
-  on.push(Fraction(0))
-  off.insert(0, Fraction(0))
-  LineLoad { on, off, riding: List.filled_by(stretches, i => counted.nodes[line.aboard(i)]) }
-}
-
-fn Network.by_line(self, counted: Flow) -> Map<Text, LineLoad> {
-  require counted.nodes.size == @names.size, counted.edges.size == @roles.size
-  claim every name: Text { result.has(name) == @line_numbers.has(name) }
-  claim every line in @lines {
-    result.get(line.name) is some(load) and load.is_read_from(line, counted)
-  }
-
-  var named = Map<Text, LineLoad>()
-  for number, line in @lines {
-    invariant every name: Text {
-      named.has(name) == (@line_numbers.get(name) is some(other) and other < number)
-    }
-
-    invariant every other in @lines[..number] {
-      named.get(other.name) is some(load) and load.is_read_from(other, counted)
-    }
-
-    named[line.name] = load_of(line, counted)
-  }
-
-  named
-}
-
 // The claims on lines are written in terms of these definitions, which are never compiled.
 
 spec fn is_valid(stops: [Str], rides: [Duration], frequency: Frequency) -> Bool {
@@ -184,17 +144,4 @@ spec fn names_just_the_stops(names: [Text?], line: Line) -> Bool {
   has_no_repeats(line.stops)
     and (every stop in line.stops { is_named(names, stop) })
     and every node, name in names { name is none or not line.has_node(node) }
-}
-
-// The load leaving each stop is the load arriving, less those who get off, plus those who get on.
-// The loads before the first stop and after the last are read as zero.
-spec fn LineLoad.is_balanced(self) -> Bool {
-  @on.size == @riding.size + 1
-    and @off.size == @riding.size + 1
-    and value_at(@off, 0) == whole(0)
-    and value_at(@on, @riding.size) == whole(0)
-    and every stop in 0..@on.size {
-      value_at(@riding, stop).plus(@off[stop].value())
-        == value_at(@riding, stop - 1).plus(@on[stop].value())
-    }
 }
