@@ -18,7 +18,7 @@ import ./core/balance { value_at }
 import ./core/conservation
 import ./core/flow { Flow }
 import ./core/fraction
-import ./core/graph { Edge, Graph, Mode }
+import ./core/graph { Edge, EdgePosition, Graph, Mode }
 import ./core/line { Line, has_no_repeats }
 import ./core/meaning
 import ./core/plan { Plan }

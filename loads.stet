@@ -72,9 +72,10 @@ pub fn Strategy.loads(self, travelers: [(Str, Int)]) -> Loads fails UnknownNode 
 
   // Travelers leave a node by the strategy's chances.
   claim if succeeds {
-    every id, edge in graph.edges {
+    every position, edge in graph.edges {
       if @network.names[edge.from] is some(name) {
-        @network.taking(result, id) == result.count_at(name).times(meaning.chance_of(@plan, id))
+        @network.taking(result, position)
+          == result.count_at(name).times(meaning.chance_of(@plan, position))
       }
     }
   }
@@ -146,15 +147,15 @@ fn Network.loads_of(self, take counted: Flow) -> Loads {
 fn Network.by_id(self, take counts: List<Fraction>) -> List<Fraction> {
   require counts.size == @roles.size
   claim result.size == @positions.size
-  claim every edge, id in @positions { result[edge] == (old counts)[id] }
+  claim every id, position in @positions { result[id] == (old counts)[position] }
 
   var listed = List<Fraction>()
-  for id, count in take counts {
+  for position, count in take counts {
     invariant listed.size <= @positions.size
-    invariant every edge, position in @positions { (position < id) == (edge < listed.size) }
-    invariant every edge, each in listed { each == (old counts)[@positions[edge]] }
+    invariant every id, other in @positions { (other < position) == (id < listed.size) }
+    invariant every id, each in listed { each == (old counts)[@positions[id]] }
 
-    if @roles[id] is :edge(_) { listed.push(count) }
+    if @roles[position] is :edge(_) { listed.push(count) }
   }
 
   listed
@@ -268,18 +269,18 @@ spec fn Network.passing(self, loads: Loads, end: balance.End, node: Int, count: 
 }
 
 // The figure that a caller sees for an edge of the graph that has a named node at either end.
-spec fn Network.taking(self, loads: Loads, id: Int) -> Ratio {
-  require 0 <= id < @roles.size
+spec fn Network.taking(self, loads: Loads, position: Int) -> Ratio {
+  require 0 <= position < @roles.size
 
-  match @roles[id] {
-    :edge(edge) => value_at(loads.by_edge, edge)
+  match @roles[position] {
+    :edge(id) => value_at(loads.by_edge, id)
     :line(number) => {
       line = @lines[number]
       load = loads.by_line.get(line.name) else return whole(0)
-      if is_named(@names, @graph.edges[id].from) {
-        value_at(load.on, id - line.getting_on(0))
+      if is_named(@names, @graph.edges[position].from) {
+        value_at(load.on, position - line.getting_on(0))
       } else {
-        value_at(load.off, id - line.getting_off(0) + 1)
+        value_at(load.off, position - line.getting_off(0) + 1)
       }
     }
   }

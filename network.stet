@@ -45,13 +45,14 @@ BadEdge is Shown {
 internal type Role = edge(EdgeId) | line(Size)
 
 // Named nodes, joined by one-way edges and lines. A node exists once one of those has named it.
-// The graph has nodes and edges for the lines too, which callers never see.
+// The graph has nodes and edges for the lines too, which callers never see. So an edge's *id*,
+// which a caller knows, isn't its *position* among the graph's edges.
 pub type Network {
   internal readonly nodes: Map<Text, Size>,
   internal readonly names: List<Text?>,  // A node that's aboard a line has none.
   internal readonly graph: Graph,
   internal readonly roles: List<Role>,
-  internal readonly positions: List<Size>,  // Where each EdgeId is among the graph's edges.
+  internal readonly positions: List<EdgePosition>,  // For each EdgeId.
   internal readonly lines: List<Line>,
   internal readonly line_numbers: Map<Text, Size>,
 }
@@ -61,15 +62,17 @@ pub type Network {
     if entry is some(name) { @nodes.get(name) == node }
   }
   claim @roles.size == @graph.edges.size
-  claim every id in 0..@roles.size {
-    match @roles[id] {
-      :edge(edge) => @positions.get(edge) == id
-        and is_named(@names, @graph.edges[id].from)
-        and is_named(@names, @graph.edges[id].to)
-      :line(number) => number < @lines.size and @lines[number].has_edge(id)
+  claim every position in 0..@roles.size {
+    match @roles[position] {
+      :edge(id) => @positions.get(id) == position
+        and is_named(@names, @graph.edges[position].from)
+        and is_named(@names, @graph.edges[position].to)
+      :line(number) => number < @lines.size and @lines[number].has_edge(position)
     }
   }
-  claim every edge, id in @positions { id < @roles.size and @roles[id] == :edge(edge) }
+  claim every id, position in @positions {
+    position < @roles.size and @roles[position] == :edge(id)
+  }
   claim @positions.is_sorted()
   claim every line in @lines { line.is_in(@graph) and names_just_the_stops(@names, line) }
   claim every name, number in @line_numbers { number < @lines.size and @lines[number].name == name }

@@ -18,16 +18,16 @@ pub fn chances_add_up_to_one(network: Network, destination: Str, name: Str) -> P
   is_on_the_way = strategy.expected_minutes(name) is not none and name != destination
   node = network.nodes.get(name) else panic("expected_minutes found it")
   var total = Fraction(0)
-  for id, edge in network.graph.edges {
+  for position, edge in network.graph.edges {
     invariant total.value()
-      == meaning.sums_at(network.graph.edges, strategy.plan, :by_chance, node, id).weight
+      == meaning.sums_at(network.graph.edges, strategy.plan, :by_chance, node, position).weight
     invariant is_on_the_way or total.value() == whole(0)
 
     proof algebra.zero_and_one(total.value())
     if edge.from != node { continue }
-    total = total.add(match network.roles[id] {
-      :edge(added) => strategy.chance(added)
-      :line(_) => strategy.plan.chances[id]
+    total = total.add(match network.roles[position] {
+      :edge(id) => strategy.chance(id)
+      :line(_) => strategy.plan.chances[position]
     })
   }
 
@@ -106,23 +106,23 @@ spec fn rate_of(edge: Edge) -> Ratio? {
 
 // A move is just like its edge in the graph, though for a line that edge only goes to the next
 // stop.
-proof fn is_like_its_edge(strategy: Strategy, node: Int, move: Move, id: Int) {
+proof fn is_like_its_edge(strategy: Strategy, node: Int, move: Move, position: Int) {
   spec network = strategy.network
   spec plan = strategy.plan
 
-  require hyperpath.is_named(network.names, node), strategy.accepted_at(node).has(id)
-  require strategy.describes(move, id)
+  require hyperpath.is_named(network.names, node), strategy.accepted_at(node).has(position)
+  require strategy.describes(move, position)
 
-  claim frequency_of(network, move.way) == rate_of(network.graph.edges[id])
+  claim frequency_of(network, move.way) == rate_of(network.graph.edges[position])
   claim network.nodes.get(move.to) is some(to)
     and meaning.reaches(plan, to)
     and meaning.rank_of(plan, to) < meaning.rank_of(plan, node)
     and minutes_of(network, node, move).plus(meaning.minutes_from(plan, to))
-      == meaning.minutes_by(plan, network.graph.edges[id])
+      == meaning.minutes_by(plan, network.graph.edges[position])
 
-  :line(number) = network.roles[id] else return
+  :line(number) = network.roles[position] else return
   line = network.lines[number]
-  on = id - line.first_edge
+  on = position - line.first_edge
   prove 0 <= on < line.rides.size and line.stops[on] == node
   riding.the_ride_ends_at_the_exit(network.graph, plan, line, on)
   prove line.stops.find_where(stop => stop == node) == on
@@ -172,14 +172,14 @@ pub fn the_choices_take_the_expected_time(strategy: Strategy, at: Str) -> ProofO
     return proof_only(choices.is_empty() and minutes.is_zero() and wait.is_zero())
   }
 
-  spec ids = meaning.accepted_at(graph.edges, strategy.plan, node, graph.edges.size)
+  spec positions = meaning.accepted_at(graph.edges, strategy.plan, node, graph.edges.size)
   spec var total = whole(0)
   spec var average = whole(0)
   for i, choice in choices {
     invariant meaning.Sums { weight: total, minutes: average }
-      == advice.sums_over(graph.edges, strategy.plan, ids, i)
+      == advice.sums_over(graph.edges, strategy.plan, positions, i)
 
-    proof is_like_its_edge(strategy, node, choice, ids[i])
+    proof is_like_its_edge(strategy, node, choice, positions[i])
     onward = strategy.expected_minutes(choice.to) else return proof_only(false)
     spec by_choice = minutes_of(strategy.network, node, choice).plus(onward.value())
     spec total = total.plus(choice.chance.value())
@@ -201,14 +201,14 @@ pub fn the_wait_fits_the_choices(strategy: Strategy, at: Str) -> ProofOnly<Bool>
   wait = strategy.wait_minutes(at) else return proof_only(choices.is_empty())
   spec graph = strategy.network.graph
   spec node = strategy.network.nodes[at]
-  spec ids = meaning.accepted_at(graph.edges, strategy.plan, node, graph.edges.size)
+  spec positions = meaning.accepted_at(graph.edges, strategy.plan, node, graph.edges.size)
   prove every i, choice in choices {
-    frequency_of(strategy.network, choice.way) == rate_of(graph.edges[ids[i]])
-      and if graph.edges[ids[i]].mode is :walk { choices.size == 1 }
+    frequency_of(strategy.network, choice.way) == rate_of(graph.edges[positions[i]])
+      and if graph.edges[positions[i]].mode is :walk { choices.size == 1 }
   } by {
-    is_like_its_edge(strategy, node, choice, ids[i])
-    if graph.edges[ids[i]].mode is :walk {
-      advice.a_certain_edge_is_alone(graph, strategy.plan, node, ids[i])
+    is_like_its_edge(strategy, node, choice, positions[i])
+    if graph.edges[positions[i]].mode is :walk {
+      advice.a_certain_edge_is_alone(graph, strategy.plan, node, positions[i])
     }
   }
 
@@ -294,11 +294,11 @@ pub fn a_choice_beats_or_ties_waiting(
   choices = strategy.advice(at)
   node = strategy.network.nodes.get(at) else panic("advice found it")
   var combined = Fraction(0), weighted = Fraction(0)
-  for id, edge in graph.edges {
+  for position, edge in graph.edges {
     invariant meaning.Sums { weight: combined.value(), minutes: weighted.value() }
-      == meaning.waiting_sums(graph.edges, strategy.plan, others, node, id)
+      == meaning.waiting_sums(graph.edges, strategy.plan, others, node, position)
 
-    if edge.from == node and others.has(id) and edge.mode is :service(frequency) {
+    if edge.from == node and others.has(position) and edge.mode is :service(frequency) {
       // Boarding a service that's a dead end could only make the wait worse.
       onward = strategy.plan.outlooks[edge.to]?.minutes else continue
       combined = combined.add(frequency)
@@ -320,10 +320,10 @@ pub fn a_choice_beats_or_ties_waiting(
     )
   }
 
-  spec ids = meaning.accepted_at(graph.edges, strategy.plan, node, graph.edges.size)
+  spec positions = meaning.accepted_at(graph.edges, strategy.plan, node, graph.edges.size)
   spec var is_quick = true
   for i, choice in choices {
-    proof is_like_its_edge(strategy, node, choice, ids[i])
+    proof is_like_its_edge(strategy, node, choice, positions[i])
     onward = strategy.expected_minutes(choice.to) else return proof_only(false)
     spec by_taking = minutes_of(strategy.network, node, choice).plus(onward.value())
     proof algebra.order_is_transitive(by_taking, expected, by_waiting.value())

@@ -6,13 +6,13 @@ part of hyperpath
 pub type Strategy {
   internal readonly network: Network,
   internal readonly plan: Plan,
-  accepted: List<List<EdgeId>>,
+  accepted: List<List<EdgePosition>>,  // For each node.
 }
   claim meaning.is_best(@network.graph, @plan)
   claim is_named(@network.names, @plan.destination)
   claim @accepted.size == @network.graph.node_count
-  claim every node, ids in @accepted {
-    ids == meaning.accepted_at(@network.graph.edges, @plan, node, @network.graph.edges.size)
+  claim every node, positions in @accepted {
+    positions == meaning.accepted_at(@network.graph.edges, @plan, node, @network.graph.edges.size)
   }
 
 // No edge or line of the network named this node when the strategy was asked for.
@@ -93,26 +93,26 @@ pub fn Strategy.choices(self, at: Str) -> List<Choice> fails UnknownNode {
   claim succeeds == @network.nodes.has(at)
   claim if succeeds {
     result.map(choice => @network.positions[choice.edge])
-      == @accepted_at(@network.nodes[at]).filter(id => @network.roles[id] is :edge(_))
+      == @accepted_at(@network.nodes[at]).filter(position => @network.roles[position] is :edge(_))
   }
 
   claim if succeeds {
     every choice in result {
-      @network.positions.get(choice.edge) is some(id)
-        and @network.nodes.get(choice.to) == edges[id].to
-        and choice.chance.value() == meaning.chance_of(@plan, id)
+      @network.positions.get(choice.edge) is some(position)
+        and @network.nodes.get(choice.to) == edges[position].to
+        and choice.chance.value() == meaning.chance_of(@plan, position)
     }
   }
 
-  ids = @accepted[@network.node(at)]
+  positions = @accepted[@network.node(at)]
   var choices = List<Choice>()
-  for i, id in ids {
+  for i, position in positions {
     invariant choices.map(choice => @network.positions[choice.edge])
-      == ids[..i].filter(other => @network.roles[other] is :edge(_))
+      == positions[..i].filter(other => @network.roles[other] is :edge(_))
 
-    :edge(edge) = @network.roles[id] else continue
-    to = @network.name_of(@network.graph.edges[id].to)
-    choices.push(Choice { edge, to, chance: @plan.chances[id] })
+    :edge(id) = @network.roles[position] else continue
+    to = @network.name_of(@network.graph.edges[position].to)
+    choices.push(Choice { edge: id, to, chance: @plan.chances[position] })
   }
 
   choices
@@ -131,27 +131,27 @@ pub data Move { way: Way, to: Text, chance: Fraction }
 pub fn Strategy.advice(self, at: Str) -> List<Move> fails UnknownNode {
   claim succeeds == @network.nodes.has(at)
   claim if succeeds {
-    ids = @accepted_at(@network.nodes[at])
-    result.size == ids.size and every i, move in result { @describes(move, ids[i]) }
+    positions = @accepted_at(@network.nodes[at])
+    result.size == positions.size and every i, move in result { @describes(move, positions[i]) }
   }
 
-  @accepted[@network.node(at)].map(id => @move_by(id))
+  @accepted[@network.node(at)].map(position => @move_by(position))
 }
 
-fn Strategy.move_by(self, id: Size) -> Move {
-  proved require id < @network.roles.size
-    and is_named(@network.names, @network.graph.edges[id].from)
-  claim @describes(result, id)
+fn Strategy.move_by(self, position: EdgePosition) -> Move {
+  proved require position < @network.roles.size
+    and is_named(@network.names, @network.graph.edges[position].from)
+  claim @describes(result, position)
 
-  (way, to) = match @network.roles[id] {
-    :edge(edge) => (Way.edge(edge), @network.graph.edges[id].to)
+  (way, to) = match @network.roles[position] {
+    :edge(id) => (Way.edge(id), @network.graph.edges[position].to)
     :line(number) => {
       line = @network.lines[number]
-      (Way.line(line.name), line.stops[line.exit(@plan, id - line.first_edge)])
+      (Way.line(line.name), line.stops[line.exit(@plan, position - line.first_edge)])
     }
   }
 
-  Move { way, to: @network.name_of(to), chance: @plan.chances[id] }
+  Move { way, to: @network.name_of(to), chance: @plan.chances[position] }
 }
 
 // The claims above are written in terms of these definitions, which are never compiled.
@@ -161,16 +161,16 @@ internal spec fn Strategy.accepted_at(self, node: Int) -> [Int] {
 }
 
 // Whether a move is what a caller is told about this edge of the graph.
-internal spec fn Strategy.describes(self, move: Move, id: Int) -> Bool {
-  role = @network.roles.get(id) else return false
+internal spec fn Strategy.describes(self, move: Move, position: Int) -> Bool {
+  role = @network.roles.get(position) else return false
   to = @network.nodes.get(move.to) else return false
-  move.chance.value() == meaning.chance_of(@plan, id) and match role {
-    :edge(edge) => move.way == :edge(edge) and to == @network.graph.edges[id].to
+  move.chance.value() == meaning.chance_of(@plan, position) and match role {
+    :edge(id) => move.way == :edge(id) and to == @network.graph.edges[position].to
     :line(number) => {
       line = @network.lines[number]
       move.way is :line(name)
         and name == line.name
-        and line.stops.get(line.exit_from(@plan, id - line.first_edge)) == to
+        and line.stops.get(line.exit_from(@plan, position - line.first_edge)) == to
     }
   }
 }

@@ -56,7 +56,7 @@ pub fn Network.assign(self, rows: [(Str, Str, Int)]) -> Assignment fails BadTrip
   }
 
   trips = @trips(rows)
-  is_on_foot = List.filled_by(@roles.size, id => @is_on_foot(id))
+  is_on_foot = List.filled_by(@roles.size, position => @is_on_foot(position))
   assignment.Outcome { flow: counted, waiting, riding, walking, boardings, is_unserved } =
     assignment.assign(@graph, is_on_foot, trips)
   var unserved = List<(Text, Text, Int)>()
@@ -96,10 +96,10 @@ fn Network.trips(self, rows: [(Str, Str, Int)]) -> List<Trip> fails BadTrip {
 }
 
 // Staying aboard a line is a walk in the graph too, but its minutes count as riding.
-fn Network.is_on_foot(self, id: Size) -> Bool {
-  require id < @roles.size
+fn Network.is_on_foot(self, position: EdgePosition) -> Bool {
+  require position < @roles.size
 
-  @graph.edges[id].mode is :walk and @roles[id] is :edge(_)
+  @graph.edges[position].mode is :walk and @roles[position] is :edge(_)
 }
 
 // The claims on tables are written in terms of these definitions, and those in core/tally.stet.

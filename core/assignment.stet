@@ -184,18 +184,18 @@ fn riding_and_walking(
   claim result.0.value().plus(result.1.value()) == moving(edges, taking, edges.size)
 
   var riding = Sum(:at_the_end), walking = Sum(:at_the_end)
-  for id, edge in edges {
-    invariant riding.value().plus(walking.value()) == moving(edges, taking, id)
+  for position, edge in edges {
+    invariant riding.value().plus(walking.value()) == moving(edges, taking, position)
 
     proof algebra.zero_and_one(edge.minutes.value())
-    proof algebra.zero_and_one(taking[id].value())
+    proof algebra.zero_and_one(taking[position].value())
     proof algebra.commute(whole(0), edge.minutes.value())
-    proof algebra.zero_and_one(moving(edges, taking, id))
-    if taking[id].is_zero() or edge.minutes.is_zero() { continue }
-    minutes = taking[id].mul(edge.minutes)
+    proof algebra.zero_and_one(moving(edges, taking, position))
+    if taking[position].is_zero() or edge.minutes.is_zero() { continue }
+    minutes = taking[position].mul(edge.minutes)
     proof algebra.regroup_sum(riding.value(), walking.value(), minutes.value())
     proof algebra.regroup_sum(riding.value(), minutes.value(), walking.value())
-    if is_on_foot[id] { walking.add(minutes) } else { riding.add(minutes) }
+    if is_on_foot[position] { walking.add(minutes) } else { riding.add(minutes) }
   }
 
   (riding.total(), walking.total())

@@ -9,7 +9,7 @@ import ./ratio { Ratio, whole }
 
 pub spec fn follows(graph: Graph, plan: Plan, starting: [Fraction], flow: Flow) -> Bool {
   counts_everybody(graph, starting, flow)
-    and every id in 0..graph.edges.size { has_its_share(graph, plan, flow, id) }
+    and every position in 0..graph.edges.size { has_its_share(graph, plan, flow, position) }
 }
 
 // Each node has just those who set out from it or come in by an edge.
@@ -23,10 +23,11 @@ pub spec fn counts_everybody(graph: Graph, starting: [Fraction], flow: Flow) -> 
 }
 
 // An edge takes its chance's share of those who are at its start.
-pub spec fn has_its_share(graph: Graph, plan: Plan, flow: Flow, id: Int) -> Bool {
-  edge = graph.edges.get(id) else return false
-  (some(taking), some(here)) = (flow.edges.get(id), flow.nodes.get(edge.from)) else return false
-  taking.value() == here.value().times(chance_of(plan, id))
+pub spec fn has_its_share(graph: Graph, plan: Plan, flow: Flow, position: Int) -> Bool {
+  edge = graph.edges.get(position) else return false
+  (some(taking), some(here)) =
+    (flow.edges.get(position), flow.nodes.get(edge.from)) else return false
+  taking.value() == here.value().times(chance_of(plan, position))
 }
 
 // `taking` has the number of travelers who take each edge.

@@ -29,11 +29,11 @@ fn fits(graph: Graph, plan: Plan) -> Bool {
 fn edges_are_right(graph: Graph, plan: Plan) -> Bool {
   require fits(graph, plan)
   claim if result {
-    every id, edge in graph.edges { edge_is_right(plan, edge, id) }
+    every position, edge in graph.edges { edge_is_right(plan, edge, position) }
   }
 
-  for id, edge in graph.edges {
-    chance = plan.chances[id]
+  for position, edge in graph.edges {
+    chance = plan.chances[position]
     if not chance.is_zero() and not may_accept(plan, edge, chance) { return false }
     if is_shortcut(plan, edge) { return false }
   }
@@ -109,12 +109,12 @@ fn add_up(graph: Graph, plan: Plan, weighting: Weighting) -> List<Totals> {
   }
 
   var totals = List.filled(graph.node_count, Totals { weight: Fraction(0), minutes: Fraction(0) })
-  for id, edge in graph.edges {
+  for position, edge in graph.edges {
     invariant every node, each in totals {
-      each.value() == meaning.sums_at(graph.edges, plan, weighting, node, id)
+      each.value() == meaning.sums_at(graph.edges, plan, weighting, node, position)
     }
 
-    if share_of(plan, edge, id, weighting) is some(share) {
+    if share_of(plan, edge, position, weighting) is some(share) {
       so_far = totals[edge.from]
       totals[edge.from] = Totals {
         weight: so_far.weight.add(share.weight),
@@ -127,10 +127,10 @@ fn add_up(graph: Graph, plan: Plan, weighting: Weighting) -> List<Totals> {
 }
 
 // What an edge adds to the totals of the node where it starts, if anything.
-fn share_of(plan: Plan, edge: Edge, id: Size, weighting: Weighting) -> Totals? {
-  spec weight = meaning.weight_of(plan, weighting, edge, id)
+fn share_of(plan: Plan, edge: Edge, position: Size, weighting: Weighting) -> Totals? {
+  spec weight = meaning.weight_of(plan, weighting, edge, position)
 
-  proved require has_ends(plan, edge) and id < plan.chances.size
+  proved require has_ends(plan, edge) and position < plan.chances.size
   claim (result is none) == (weight == whole(0))
   claim if result is some(share) {
     share.weight.value() == weight
@@ -140,7 +140,7 @@ fn share_of(plan: Plan, edge: Edge, id: Size, weighting: Weighting) -> Totals? {
   there = try plan.outlooks[edge.to]
   match weighting {
     :by_chance => {
-      chance = plan.chances[id]
+      chance = plan.chances[position]
       if chance.is_zero() { return none }
       Totals { weight: chance, minutes: chance.mul(edge.minutes.add(there.minutes)) }
     }
@@ -162,11 +162,11 @@ spec fn Totals.value(self) -> meaning.Sums {
   meaning.Sums { weight: @weight.value(), minutes: @minutes.value() }
 }
 
-spec fn edge_is_right(plan: Plan, edge: Edge, id: Int) -> Bool {
+spec fn edge_is_right(plan: Plan, edge: Edge, position: Int) -> Bool {
   meaning.is_no_shortcut(plan, edge)
-    and if meaning.accepts(plan, id) {
-      meaning.can_be_taken(plan, edge, id)
+    and if meaning.accepts(plan, position) {
+      meaning.can_be_taken(plan, edge, position)
         and meaning.minutes_by(plan, edge).at_most(meaning.minutes_from(plan, edge.from))
-        and if edge.mode is :walk { meaning.chance_of(plan, id) == whole(1) }
+        and if edge.mode is :walk { meaning.chance_of(plan, position) == whole(1) }
     }
 }

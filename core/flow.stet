@@ -23,7 +23,7 @@ pub fn follow(graph: Graph, plan: Plan, take starting: List<Fraction>) -> Flow {
   spec initial = starting
   var flow = Flow { nodes: starting, edges: List.filled(graph.edges.size, Fraction(0)) }
   proof start(graph, initial, flow)
-  for at, (_, id) in order {
+  for at, (_, position) in order {
     // The nodes always agree with the edges, which are empty until their turn and right after it.
     invariant counts_everybody(graph, initial, flow)
     invariant every other in 0..graph.edges.size {
@@ -33,17 +33,17 @@ pub fn follow(graph: Graph, plan: Plan, take starting: List<Fraction>) -> Flow {
     invariant every i in at..order.size { flow.edges[order[i].1].value() == whole(0) }
     invariant every i in 0..at { has_its_share(graph, plan, flow, order[i].1) }
 
-    edge = graph.edges[id]
-    proof algebra.zero_and_one(chance_of(plan, id))
-    proof algebra.commute(chance_of(plan, id), whole(0))
+    edge = graph.edges[position]
+    proof algebra.zero_and_one(chance_of(plan, position))
+    proof algebra.commute(chance_of(plan, position), whole(0))
     if flow.nodes[edge.from].is_zero() { continue }
     spec before = flow
-    flow.edges[id] = flow.nodes[edge.from].mul(plan.chances[id])
-    flow.nodes[edge.to] = flow.nodes[edge.to].add(flow.edges[id])
-    proof take_edge(graph, initial, before, flow, id)
+    flow.edges[position] = flow.nodes[edge.from].mul(plan.chances[position])
+    flow.nodes[edge.to] = flow.nodes[edge.to].add(flow.edges[position])
+    proof take_edge(graph, initial, before, flow, position)
   }
 
-  prove every id, edge in graph.edges { has_its_share(graph, plan, flow, id) } by {
+  prove every position, edge in graph.edges { has_its_share(graph, plan, flow, position) } by {
     algebra.zero_and_one(flow.nodes[edge.from].value())
   }
 
@@ -53,13 +53,15 @@ pub fn follow(graph: Graph, plan: Plan, take starting: List<Fraction>) -> Flow {
 // Returns each accepted edge once, after the rank of the node where it starts, highest first.
 fn accepted_by_rank(graph: Graph, plan: Plan) -> List<(Size, Size)> {
   proved require meaning.is_accurate(graph, plan)
-  claim every (rank, id) in result {
-    id < graph.edges.size and accepts(plan, id) and rank == rank_of(plan, graph.edges[id].from)
+  claim every (rank, position) in result {
+    position < graph.edges.size
+      and accepts(plan, position)
+      and rank == rank_of(plan, graph.edges[position].from)
   }
 
-  claim every id in 0..graph.edges.size {
-    if accepts(plan, id) {
-      any entry in result { entry.1 == id }
+  claim every position in 0..graph.edges.size {
+    if accepts(plan, position) {
+      any entry in result { entry.1 == position }
     }
   }
 
@@ -68,14 +70,14 @@ fn accepted_by_rank(graph: Graph, plan: Plan) -> List<(Size, Size)> {
   }
 
   var accepted = List<(Size, Size)>()
-  for id, edge in graph.edges {
-    invariant every entry in accepted { entry.1 < id }
+  for position, edge in graph.edges {
+    invariant every entry in accepted { entry.1 < position }
     invariant every i in 0..accepted.size {
       every j in i + 1..accepted.size { accepted[i].1 != accepted[j].1 }
     }
 
-    if plan.outlooks[edge.from] is some(outlook) and not plan.chances[id].is_zero() {
-      accepted.push((outlook.rank, id))
+    if plan.outlooks[edge.from] is some(outlook) and not plan.chances[position].is_zero() {
+      accepted.push((outlook.rank, position))
     }
   }
 

@@ -7,6 +7,10 @@ pub type Mode = walk | service(Fraction)
 
 pub data Edge { from: Size, to: Size, minutes: Fraction, mode: Mode }
 
+// Where an edge is among its graph's edges. It differs from the id that a caller has for that edge,
+// since a line takes up positions and no ids.
+pub type EdgePosition = Size
+
 pub type Graph { pub readonly node_count: Size, pub readonly edges: List<Edge> }
   claim every edge in @edges { edge.from < @node_count and edge.to < @node_count }
 
@@ -17,7 +21,7 @@ pub fn Graph.add_node(edit self) -> Size {
   @node_count - 1
 }
 
-pub fn Graph.add_edge(edit self, take edge: Edge) -> Size {
+pub fn Graph.add_edge(edit self, take edge: Edge) -> EdgePosition {
   require edge.from < @node_count, edge.to < @node_count
 
   @edges.push(edge)

@@ -85,8 +85,8 @@ pub spec fn Line.has_node(self, node: Int) -> Bool {
   @first_node <= node < @first_node + @rides.size
 }
 
-pub spec fn Line.has_edge(self, id: Int) -> Bool {
-  @first_edge <= id < @first_edge + 3 * @rides.size - 1
+pub spec fn Line.has_edge(self, position: Int) -> Bool {
+  @first_edge <= position < @first_edge + 3 * @rides.size - 1
 }
 
 // The graph has this line's nodes and edges, and no other edge touches those nodes.
@@ -94,18 +94,18 @@ pub spec fn Line.is_in(self, graph: Graph) -> Bool {
   @first_node + @rides.size <= graph.node_count
     and @first_edge + 3 * @rides.size - 1 <= graph.edges.size
     and (every stop in @stops { stop < @first_node })
-    and every id, edge in graph.edges { @allows(id, edge) }
+    and every position, edge in graph.edges { @allows(position, edge) }
 }
 
 spec fn Line.is_partly_in(self, graph: Graph, earlier: Graph) -> Bool {
   graph.node_count == @first_node + @rides.size
     and earlier.edges.is_prefix_of(graph.edges)
-    and every id, edge in graph.edges { @allows(id, edge) }
+    and every position, edge in graph.edges { @allows(position, edge) }
 }
 
-pub spec fn Line.allows(self, id: Int, edge: Edge) -> Bool {
-  if not @has_edge(id) { return not @has_node(edge.from) and not @has_node(edge.to) }
-  on = id - @first_edge
+pub spec fn Line.allows(self, position: Int, edge: Edge) -> Bool {
+  if not @has_edge(position) { return not @has_node(edge.from) and not @has_node(edge.to) }
+  on = position - @first_edge
   stay = on - @rides.size
   off = stay - (@rides.size - 1)
   if stay < 0 {

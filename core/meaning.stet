@@ -9,8 +9,8 @@ pub spec fn is_accurate(graph: Graph, plan: Plan) -> Bool {
     and plan.chances.size == graph.edges.size
     and reaches(plan, plan.destination)
     and minutes_from(plan, plan.destination) == whole(0)
-    and (every id, edge in graph.edges {
-      if accepts(plan, id) { can_be_taken(plan, edge, id) }
+    and (every position, edge in graph.edges {
+      if accepts(plan, position) { can_be_taken(plan, edge, position) }
     })
     and every node in 0..graph.node_count {
       if is_on_the_way(plan, node) { adds_up(graph, plan, node) }
@@ -19,14 +19,14 @@ pub spec fn is_accurate(graph: Graph, plan: Plan) -> Bool {
 
 // An accepted edge leads closer to the destination. Nobody waits for a walk. Of services that come
 // at random, each is first with a chance of its frequency times the expected wait.
-pub spec fn can_be_taken(plan: Plan, edge: Edge, id: Int) -> Bool {
+pub spec fn can_be_taken(plan: Plan, edge: Edge, position: Int) -> Bool {
   is_on_the_way(plan, edge.from)
     and reaches(plan, edge.to)
     and rank_of(plan, edge.to) < rank_of(plan, edge.from)
     and match edge.mode {
       :walk => wait_at(plan, edge.from) == whole(0)
       :service(frequency) =>
-        chance_of(plan, id) == frequency.value().times(wait_at(plan, edge.from))
+        chance_of(plan, position) == frequency.value().times(wait_at(plan, edge.from))
     }
 }
 
@@ -39,8 +39,8 @@ pub spec fn adds_up(graph: Graph, plan: Plan, node: Int) -> Bool {
 // Taking an accepted edge is at least as quick as the node's expected time. proved.stet shows that
 // it then beats or ties waiting for the others.
 pub spec fn accepts_nothing_slow(graph: Graph, plan: Plan) -> Bool {
-  every id, edge in graph.edges {
-    if accepts(plan, id) {
+  every position, edge in graph.edges {
+    if accepts(plan, position) {
       minutes_by(plan, edge).at_most(minutes_from(plan, edge.from))
     }
   }
@@ -48,8 +48,8 @@ pub spec fn accepts_nothing_slow(graph: Graph, plan: Plan) -> Bool {
 
 // A traveler who walks is told just which walk to take, and one who has arrived doesn't wait.
 pub spec fn is_definite(graph: Graph, plan: Plan) -> Bool {
-  wait_at(plan, plan.destination) == whole(0) and every id, edge in graph.edges {
-    if accepts(plan, id) and edge.mode is :walk { chance_of(plan, id) == whole(1) }
+  wait_at(plan, plan.destination) == whole(0) and every position, edge in graph.edges {
+    if accepts(plan, position) and edge.mode is :walk { chance_of(plan, position) == whole(1) }
   }
 }
 
@@ -85,9 +85,9 @@ pub spec fn is_best(graph: Graph, plan: Plan) -> Bool {
 // expected time by its frequency.
 pub type Weighting = by_chance | quicker_services
 
-pub spec fn weight_of(plan: Plan, weighting: Weighting, edge: Edge, id: Int) -> Ratio {
+pub spec fn weight_of(plan: Plan, weighting: Weighting, edge: Edge, position: Int) -> Ratio {
   if not reaches(plan, edge.to) { return whole(0) }
-  if weighting is :by_chance { return chance_of(plan, id) }
+  if weighting is :by_chance { return chance_of(plan, position) }
   :service(frequency) = edge.mode else return whole(0)
   is_quicker =
     reaches(plan, edge.from) and not minutes_from(plan, edge.from).at_most(minutes_by(plan, edge))
@@ -119,8 +119,8 @@ pub spec fn sums_at(
   }
 }
 
-// The same sums for a traveler who waits for a set of services, each weighed by its frequency. Ids
-// that aren't of a service from this node to one that reaches the destination are left out.
+// The same sums for a traveler who waits for a set of services, each weighed by its frequency.
+// Edges that aren't services from this node to one that reaches the destination are left out.
 pub spec fn waiting_sums(
   edges: [Edge],
   plan: Plan,
@@ -149,12 +149,12 @@ pub spec fn waiting_sums(
 pub spec fn accepted_at(edges: [Edge], plan: Plan, node: Int, count: Int) -> [Int] {
   require count <= edges.size
   decreases count
-  claim every id in result {
-    0 <= id < count and edges[id].from == node and accepts(plan, id)
+  claim every position in result {
+    0 <= position < count and edges[position].from == node and accepts(plan, position)
   }
 
-  claim every id in 0..count {
-    if edges[id].from == node and accepts(plan, id) { result.has(id) }
+  claim every position in 0..count {
+    if edges[position].from == node and accepts(plan, position) { result.has(position) }
   }
 
   claim every i in 1..result.size { result[i - 1] < result[i] }
@@ -203,8 +203,8 @@ pub spec fn minutes_by(plan: Plan, edge: Edge) -> Ratio {
   edge.minutes.value().plus(minutes_from(plan, edge.to))
 }
 
-pub spec fn chance_of(plan: Plan, id: Int) -> Ratio {
-  if 0 <= id < plan.chances.size { plan.chances[id].value() } else { whole(0) }
+pub spec fn chance_of(plan: Plan, position: Int) -> Ratio {
+  if 0 <= position < plan.chances.size { plan.chances[position].value() } else { whole(0) }
 }
 
-pub spec fn accepts(plan: Plan, id: Int) -> Bool { chance_of(plan, id) != whole(0) }
+pub spec fn accepts(plan: Plan, position: Int) -> Bool { chance_of(plan, position) != whole(0) }

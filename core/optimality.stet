@@ -33,12 +33,12 @@ pub proof fn no_plan_is_quicker(graph: Graph, best: Plan, smaller: Graph, other:
   if not reaches(other, node) { return }
   if node == other.destination { return }
 
-  prove every id, edge in graph.edges {
-    if edge.from == node and accepts(other, id) {
-      can_be_taken(other, edge, id) and is_no_worse(best, other, edge.to)
+  prove every position, edge in graph.edges {
+    if edge.from == node and accepts(other, position) {
+      can_be_taken(other, edge, position) and is_no_worse(best, other, edge.to)
     }
   } by {
-    if edge.from == node and accepts(other, id) {
+    if edge.from == node and accepts(other, position) {
       no_plan_is_quicker(graph, best, smaller, other, edge.to)
     }
   }
@@ -78,10 +78,10 @@ spec fn saves_no_more(v: Ratio, w: Ratio, taken: Sums, quicker: Sums) -> Bool {
 }
 
 // What a node's edges are known to satisfy, once the nodes that they lead to have been dealt with.
-spec fn is_ready(best: Plan, other: Plan, edge: Edge, id: Int) -> Bool {
+spec fn is_ready(best: Plan, other: Plan, edge: Edge, position: Int) -> Bool {
   is_no_shortcut(best, edge)
-    and if accepts(other, id) {
-      can_be_taken(other, edge, id) and is_no_worse(best, other, edge.to)
+    and if accepts(other, position) {
+      can_be_taken(other, edge, position) and is_no_worse(best, other, edge.to)
     }
 }
 
@@ -90,8 +90,8 @@ proof fn compare_sums(edges: [Edge], best: Plan, other: Plan, node: Int, count: 
   spec quicker = sums_at(edges, best, :quicker_services, node, count)
 
   require count <= edges.size
-  require every id, edge in edges {
-    if edge.from == node { is_ready(best, other, edge, id) }
+  require every position, edge in edges {
+    if edge.from == node { is_ready(best, other, edge, position) }
   }
 
   decreases count
@@ -121,8 +121,8 @@ proof fn compare_sums(edges: [Edge], best: Plan, other: Plan, node: Int, count: 
   )
 }
 
-spec fn share_of(plan: Plan, weighting: meaning.Weighting, edge: Edge, id: Int) -> Sums {
-  weight = weight_of(plan, weighting, edge, id)
+spec fn share_of(plan: Plan, weighting: meaning.Weighting, edge: Edge, position: Int) -> Sums {
+  weight = weight_of(plan, weighting, edge, position)
   Sums { weight, minutes: weight.times(minutes_by(plan, edge)) }
 }
 
@@ -130,23 +130,23 @@ spec fn joined(a: Sums, b: Sums) -> Sums {
   Sums { weight: a.weight.plus(b.weight), minutes: a.minutes.plus(b.minutes) }
 }
 
-proof fn add_share(edges: [Edge], plan: Plan, weighting: meaning.Weighting, id: Int) {
-  require 0 <= id < edges.size
+proof fn add_share(edges: [Edge], plan: Plan, weighting: meaning.Weighting, position: Int) {
+  require 0 <= position < edges.size
 
-  spec before = sums_at(edges, plan, weighting, edges[id].from, id)
-  claim sums_at(edges, plan, weighting, edges[id].from, id + 1)
-    == joined(before, share_of(plan, weighting, edges[id], id))
+  spec before = sums_at(edges, plan, weighting, edges[position].from, position)
+  claim sums_at(edges, plan, weighting, edges[position].from, position + 1)
+    == joined(before, share_of(plan, weighting, edges[position], position))
 
   algebra.zero_and_one(before.weight)
   algebra.zero_and_one(before.minutes)
-  algebra.zero_and_one(minutes_by(plan, edges[id]))
+  algebra.zero_and_one(minutes_by(plan, edges[position]))
 }
 
-proof fn compare_shares(best: Plan, other: Plan, edge: Edge, id: Int) {
-  spec taken = share_of(other, :by_chance, edge, id)
-  spec quicker = share_of(best, :quicker_services, edge, id)
+proof fn compare_shares(best: Plan, other: Plan, edge: Edge, position: Int) {
+  spec taken = share_of(other, :by_chance, edge, position)
+  spec quicker = share_of(best, :quicker_services, edge, position)
 
-  require is_ready(best, other, edge, id)
+  require is_ready(best, other, edge, position)
 
   claim taken.weight == whole(0) or reaches(best, edge.from)
   claim saves_no_more(minutes_from(best, edge.from), wait_at(other, edge.from), taken, quicker)

@@ -1,6 +1,6 @@
 // What a traveler does at every node of a graph, on the way to one destination.
 import ./fraction { Fraction }
-import ./graph { Graph }
+import ./graph { EdgePosition, Graph }
 import ./meaning
 
 // What to expect at a node from which the destination can be reached.
@@ -15,16 +15,16 @@ pub data Outlook {
 pub data Plan { destination: Size, outlooks: List<Outlook?>, chances: List<Fraction> }
 
 // Returns each node's accepted edges.
-pub fn Plan.accepted_edges(self, graph: Graph) -> List<List<Size>> {
+pub fn Plan.accepted_edges(self, graph: Graph) -> List<List<EdgePosition>> {
   require @chances.size == graph.edges.size
   claim result.size == graph.node_count
-  claim every node, ids in result {
-    ids == meaning.accepted_at(graph.edges, self, node, graph.edges.size)
+  claim every node, positions in result {
+    positions == meaning.accepted_at(graph.edges, self, node, graph.edges.size)
   }
 
   var accepted = List.filled(graph.node_count, List<Size>())
-  for id, edge in graph.edges {
-    if not @chances[id].is_zero() { accepted[edge.from].push(id) }
+  for position, edge in graph.edges {
+    if not @chances[position].is_zero() { accepted[edge.from].push(position) }
   }
 
   accepted

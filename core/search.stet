@@ -64,7 +64,7 @@ fn Search.new(graph: Graph, destination: Size) -> Search {
   claim result.fits(graph) and result.plan.destination == destination
 
   var incoming = List.filled(graph.node_count, List<Size>())
-  for id, edge in graph.edges { incoming[edge.to].push(id) }
+  for position, edge in graph.edges { incoming[edge.to].push(position) }
 
   plan = Plan {
     destination,
@@ -100,23 +100,23 @@ fn Search.is_settled(self, node: Size) -> Bool {
   @plan.outlooks[node] is not none
 }
 
-fn Search.offer(edit self, graph: Graph, id: Size, minutes: Fraction) {
-  proved require @fits(graph) and id < graph.edges.size
+fn Search.offer(edit self, graph: Graph, position: Size, minutes: Fraction) {
+  proved require @fits(graph) and position < graph.edges.size
   claim @fits(graph) and @plan.destination == old @plan.destination
   claim @unsettled() < (old self).unsettled()
     or (@unsettled() == (old self).unsettled() and @pending() <= (old self).pending() + 1)
 
-  edge = graph.edges[id]
+  edge = graph.edges[position]
   if @is_settled(edge.from) { return }
   match edge.mode {
     // Nobody waits for a service once there's a walk that's as good, and no later offer is better.
     :walk => {
-      @plan.chances[id] = Fraction(1)
+      @plan.chances[position] = Fraction(1)
       @settle(graph, edge.from, minutes, Fraction(0))
     }
     :service(frequency) => if not frequency.is_zero() {
       edit accepted = @accepted[edge.from]
-      accepted.services.push((id, frequency))
+      accepted.services.push((position, frequency))
       accepted.frequency = accepted.frequency.add(frequency)
       accepted.weighted_minutes = accepted.weighted_minutes.add(frequency.mul(minutes))
       expected = accepted.weighted_minutes.mul(accepted.frequency.inverse())
@@ -134,7 +134,10 @@ fn Search.stop_accepting(edit self, graph: Graph, node: Size, minutes: Fraction)
 
   if @is_settled(node) { return }
   wait = @accepted[node].frequency.inverse()
-  for (id, frequency) in @accepted[node].services { @plan.chances[id] = frequency.mul(wait) }
+  for (position, frequency) in @accepted[node].services {
+    @plan.chances[position] = frequency.mul(wait)
+  }
+
   @settle(graph, node, minutes, wait)
 }
 
@@ -146,10 +149,10 @@ fn Search.settle(edit self, graph: Graph, node: Size, minutes: Fraction, take wa
   @plan.outlooks[node] = Outlook { minutes, wait, rank: @settled_count }
   @settled_count += 1
   @accepted[node] = Accepted {}
-  for id in copy @incoming[node] {
-    edge = graph.edges[id]
+  for position in copy @incoming[node] {
+    edge = graph.edges[position]
     if @is_settled(edge.from) { continue }
-    @schedule(edge.minutes.add(minutes), :offer(id))
+    @schedule(edge.minutes.add(minutes), :offer(position))
   }
 }
 
@@ -159,15 +162,15 @@ spec fn Search.fits(self, graph: Graph) -> Bool {
     and @plan.chances.size == graph.edges.size
     and @incoming.size == graph.node_count
     and @accepted.size == graph.node_count
-    and (every ids in @incoming {
-      every id in ids { id < graph.edges.size }
+    and (every positions in @incoming {
+      every position in positions { position < graph.edges.size }
     })
     and (every each in @accepted {
-      every (id, _) in each.services { id < graph.edges.size }
+      every (position, _) in each.services { position < graph.edges.size }
     })
     and every event in @events.items() {
       match event.action {
-        :offer(id) => id < graph.edges.size
+        :offer(position) => position < graph.edges.size
         :settle(node) => @can_settle(node)
       }
     }

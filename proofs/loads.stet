@@ -4,8 +4,8 @@ part of hyperpath
 spec fn Network.shows(self, loads: Loads, counted: Flow) -> Bool {
   counted.nodes.size == @names.size
     and counted.edges.size == @roles.size
-    and (every edge, id in @positions {
-      value_at(loads.by_edge, edge) == counted.edges[id].value()
+    and (every id, position in @positions {
+      value_at(loads.by_edge, id) == counted.edges[position].value()
     })
     and (every name, node in @nodes { loads.count_at(name) == counted.nodes[node].value() })
     and every line in @lines {
@@ -37,10 +37,12 @@ proof fn balances_carry_over(network: Network, counted: Flow, loads: Loads) {
     name is not none or balance.is_passed_through(graph, counted, node)
   }
 
-  claim every id, edge in graph.edges {
-    if is_named(network.names, edge.from) { network.taking(loads, id) == counted.edges[id].value() }
+  claim every position, edge in graph.edges {
+    if is_named(network.names, edge.from) {
+      network.taking(loads, position) == counted.edges[position].value()
+    }
   } by {
-    edge_is_shown(network, counted, loads, id)
+    edge_is_shown(network, counted, loads, position)
   }
 
   claim every _, node in network.nodes {
@@ -56,11 +58,11 @@ proof fn balances_carry_over(network: Network, counted: Flow, loads: Loads) {
   }
 }
 
-proof fn edge_is_shown(network: Network, counted: Flow, loads: Loads, id: Int) {
-  require network.shows(loads, counted), 0 <= id < network.graph.edges.size
-  claim if is_named(network.names, network.graph.edges[id].from)
-      or is_named(network.names, network.graph.edges[id].to) {
-    network.taking(loads, id) == counted.edges[id].value()
+proof fn edge_is_shown(network: Network, counted: Flow, loads: Loads, position: Int) {
+  require network.shows(loads, counted), 0 <= position < network.graph.edges.size
+  claim if is_named(network.names, network.graph.edges[position].from)
+      or is_named(network.names, network.graph.edges[position].to) {
+    network.taking(loads, position) == counted.edges[position].value()
   }
 }
 

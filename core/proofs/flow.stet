@@ -15,18 +15,22 @@ proof fn start(graph: Graph, starting: [Fraction], flow: Flow) {
 }
 
 // Travelers are put on an empty edge, and added to the node where it ends.
-proof fn take_edge(graph: Graph, starting: [Fraction], before: Flow, after: Flow, id: Int) {
-  require counts_everybody(graph, starting, before), 0 <= id < graph.edges.size
+proof fn take_edge(graph: Graph, starting: [Fraction], before: Flow, after: Flow, position: Int) {
+  require counts_everybody(graph, starting, before), 0 <= position < graph.edges.size
   require after.edges.size == before.edges.size, after.nodes.size == before.nodes.size
-  require before.edges[id].value() == whole(0)
+  require before.edges[position].value() == whole(0)
   require every other, taking in after.edges {
-    other == id or taking.value() == before.edges[other].value()
+    other == position or taking.value() == before.edges[other].value()
   }
 
   require every node, here in after.nodes {
     earlier = before.nodes[node].value()
     here.value()
-      == if node == graph.edges[id].to { earlier.plus(after.edges[id].value()) } else { earlier }
+      == if node == graph.edges[position].to {
+        earlier.plus(after.edges[position].value())
+      } else {
+        earlier
+      }
   }
 
   claim counts_everybody(graph, starting, after)
@@ -34,11 +38,11 @@ proof fn take_edge(graph: Graph, starting: [Fraction], before: Flow, after: Flow
   prove every node, here in after.nodes {
     here.value() == starting[node].value().plus(entering(graph, after.edges, node))
   } by {
-    fill_edge(graph.edges, before.edges, after.edges, id, node, graph.edges.size)
+    fill_edge(graph.edges, before.edges, after.edges, position, node, graph.edges.size)
     algebra.regroup_sum(
       starting[node].value(),
       entering(graph, before.edges, node),
-      after.edges[id].value(),
+      after.edges[position].value(),
     )
   }
 }
@@ -55,27 +59,31 @@ proof fn fill_edge(
   edges: [Edge],
   before: [Fraction],
   after: [Fraction],
-  id: Int,
+  position: Int,
   node: Int,
   count: Int,
 ) {
   spec earlier = passing(edges, before, :to, node, node + 1, count)
 
-  require count <= edges.size, 0 <= id < edges.size
-  require before.size == edges.size, after.size == edges.size, before[id].value() == whole(0)
+  require count <= edges.size, 0 <= position < edges.size
+  require before.size == edges.size, after.size == edges.size, before[position].value() == whole(0)
   require every other in 0..edges.size {
-    other == id or after[other].value() == before[other].value()
+    other == position or after[other].value() == before[other].value()
   }
 
   decreases count
 
   claim passing(edges, after, :to, node, node + 1, count)
-    == if id < count and edges[id].to == node { earlier.plus(after[id].value()) } else { earlier }
+    == if position < count and edges[position].to == node {
+      earlier.plus(after[position].value())
+    } else {
+      earlier
+    }
 
   if count <= 0 { return }
-  fill_edge(edges, before, after, id, node, count - 1)
+  fill_edge(edges, before, after, position, node, count - 1)
   so_far = passing(edges, before, :to, node, node + 1, count - 1)
-  (added, last) = (after[id].value(), before[count - 1].value())
+  (added, last) = (after[position].value(), before[count - 1].value())
   algebra.zero_and_one(so_far)
   algebra.regroup_sum(so_far, added, last)
   algebra.regroup_sum(so_far, last, added)
