@@ -72,14 +72,7 @@ pub fn Network.add_line(edit self, name: Str, stops: [Str], rides: [Duration], f
     nodes.push(@find_or_add_node(stop))
   }
 
-  @lay(Line {
-    name,
-    stops: nodes,
-    rides: rides.map(ride => in_minutes(ride)),
-    frequency: frequency.per_minute(),
-    first_node: @graph.node_count,
-    first_edge: @graph.edges.size,
-  })
+  @lay(Line(name, nodes, rides.map(ride => in_minutes(ride)), frequency.per_minute(), @graph))
 }
 
 fn find_repeat(stops: [Str]) -> Text? {
@@ -99,7 +92,7 @@ fn find_repeat(stops: [Str]) -> Text? {
 }
 
 fn Network.lay(edit self, take line: Line) {
-  proved require line.first_node == @graph.node_count and line.first_edge == @graph.edges.size
+  proved require line.comes_next_in(@graph)
   proved require not @line_numbers.has(line.name) and has_no_repeats(line.stops)
   proved require every stop in line.stops { is_named(@names, stop) }
   claim @includes(old self) and identical(@nodes, old @nodes) and @positions == old @positions

@@ -206,8 +206,7 @@ fn Network.by_line(self, counted: Flow) -> Map<Text, LineLoad> {
 }
 
 fn load_of(line: Line, counted: Flow) -> LineLoad {
-  proved require line.first_node + line.rides.size <= counted.nodes.size
-  proved require line.first_edge + 3 * line.rides.size - 1 <= counted.edges.size
+  proved require line.fits(counted.nodes.size, counted.edges.size)
   claim result.is_read_from(line, counted)
 
   stretches = line.rides.size
@@ -278,9 +277,9 @@ spec fn Network.taking(self, loads: Loads, position: Int) -> Ratio {
       line = @lines[number]
       load = loads.by_line.get(line.name) else return whole(0)
       if is_named(@names, @graph.edges[position].from) {
-        value_at(load.on, position - line.getting_on(0))
+        value_at(load.on, line.stretch_boarded_by(position))
       } else {
-        value_at(load.off, position - line.getting_off(0) + 1)
+        value_at(load.off, line.stretch_left_by(position) + 1)
       }
     }
   }

@@ -34,7 +34,7 @@ pub fn chances_add_up_to_one(network: Network, destination: Str, name: Str) -> P
   proof_only(total.value() == whole(if is_on_the_way { 1 } else { 0 }))
 }
 
-// An edge by its id, or a ride between two positions on a line.
+// An edge by its id, or a ride between two stops, which are counted along their line.
 pub type Leg = edge(Size) | ride(line: Size, on: Size, off: Size)
 
 // Nobody who has a way to the destination is told that there's none. The route is a list of legs,
@@ -122,7 +122,7 @@ proof fn is_like_its_edge(strategy: Strategy, node: Int, move: Move, position: I
 
   :line(number) = network.roles[position] else return
   line = network.lines[number]
-  on = position - line.first_edge
+  on = line.stretch_boarded_by(position)
   prove 0 <= on < line.rides.size and line.stops[on] == node
   riding.the_ride_ends_at_the_exit(network.graph, plan, line, on)
   prove line.stops.find_where(stop => stop == node) == on
@@ -146,7 +146,7 @@ pub proof fn no_stop_is_better_to_get_off_at(
   require meaning.reaches(strategy.plan, network.lines[number].stops[off])
 
   spec line = network.lines[number]
-  spec boarding = network.graph.edges[line.first_edge + on]
+  spec boarding = network.graph.edges[line.getting_on(on)]
   claim boarding.from == line.stops[on] and rate_of(boarding) == line.frequency.value()
   claim meaning.reaches(strategy.plan, boarding.to)
   claim meaning.minutes_by(strategy.plan, boarding)

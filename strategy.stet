@@ -147,7 +147,7 @@ fn Strategy.move_by(self, position: EdgePosition) -> Move {
     :edge(id) => (Way.edge(id), @network.graph.edges[position].to)
     :line(number) => {
       line = @network.lines[number]
-      (Way.line(line.name), line.stops[line.exit(@plan, position - line.first_edge)])
+      (Way.line(line.name), line.stops[line.exit(@plan, line.stretch_boarded_by(position))])
     }
   }
 
@@ -170,7 +170,7 @@ internal spec fn Strategy.describes(self, move: Move, position: Int) -> Bool {
       line = @network.lines[number]
       move.way is :line(name)
         and name == line.name
-        and line.stops.get(line.exit_from(@plan, position - line.first_edge)) == to
+        and line.stops.get(line.exit_from(@plan, line.stretch_boarded_by(position))) == to
     }
   }
 }

@@ -5,21 +5,39 @@
 // the stop before, which is a service, or by staying on from the stretch before, which is a walk.
 // They can get off by a walk that takes no time.
 import ./fraction { Fraction }
-import ./graph { Edge, Graph }
+import ./graph { Edge, EdgePosition, Graph }
 import ./meaning
 import ./plan { Plan }
 import ./ratio { whole }
 
-// A line's nodes are numbered in a row, and so are its edges.
-pub data Line {
-  name: Text,
-  stops: List<Size>,
-  rides: List<Fraction>,  // The minutes that each stretch takes.
-  frequency: Fraction,
+// A line's nodes are numbered in a row, and so are its edges. Only this file knows how.
+pub type Line {
+  pub readonly name: Text,
+  pub readonly stops: List<Size>,
+  pub readonly rides: List<Fraction>,  // The minutes that each stretch takes.
+  pub readonly frequency: Fraction,
   first_node: Size,
-  first_edge: Size,
+  first_edge: EdgePosition,
 } where rides.size >= 1 and stops.size == rides.size + 1
 
+// Returns a line that's ready for `add_to`, whose nodes and edges come after all of this graph's.
+pub fn Line.new(
+  name: Str,
+  take stops: List<Size>,
+  take rides: List<Fraction>,
+  take frequency: Fraction,
+  graph: Graph,
+) -> Line {
+  require rides.size >= 1 and stops.size == rides.size + 1
+
+  Line { name, stops, rides, frequency, first_node: graph.node_count, first_edge: graph.edges.size }
+}
+
+// Each stretch has an edge for getting on and one for getting off, and all but the last have one
+// for staying on.
+fn Line.edge_count(self) -> Int { 3 * @rides.size - 1 }
+
+// The node for being aboard as this stretch ends.
 pub fn Line.aboard(self, stretch: Size) -> Int { @first_node + stretch }
 
 // The edge for getting on where this stretch begins.
@@ -32,13 +50,16 @@ pub fn Line.staying_on(self, stretch: Size) -> Int { @first_edge + @rides.size +
 // earlier edge, so these have to come after those for staying on.
 pub fn Line.getting_off(self, stretch: Size) -> Int { @first_edge + 2 * @rides.size - 1 + stretch }
 
+// The stretch that one of the edges for getting on leads to.
+pub fn Line.stretch_boarded_by(self, position: EdgePosition) -> Int { position - @first_edge }
+
 // Adds the line's own nodes and edges to a graph that has its stops.
 pub fn Line.add_to(self, edit graph: Graph) {
-  require @first_node == graph.node_count, @first_edge == graph.edges.size
+  proved require @comes_next_in(graph)
   proved require every stop in @stops { stop < graph.node_count }
   claim @is_in(graph) and (old graph).edges.is_prefix_of(graph.edges)
   claim graph.node_count == @first_node + @rides.size
-  claim graph.edges.size == @first_edge + 3 * @rides.size - 1
+  claim graph.edges.size == @first_edge + @edge_count()
 
   for _ in @rides { _ = graph.add_node() }
   for i, minutes in @rides {
@@ -65,9 +86,9 @@ pub fn Line.add_to(self, edit graph: Graph) {
   }
 }
 
-// Returns the position of the stop where a traveler who rides this stretch gets off.
+// Returns the stop where a traveler who rides this stretch gets off, counted along the line.
 pub fn Line.exit(self, plan: Plan, stretch: Size) -> Size {
-  require stretch < @rides.size, @first_edge + 3 * @rides.size - 1 <= plan.chances.size
+  require stretch < @rides.size, @first_edge + @edge_count() <= plan.chances.size
   claim result == @exit_from(plan, stretch)
 
   for i in stretch..@rides.size - 1 {
@@ -86,13 +107,24 @@ pub spec fn Line.has_node(self, node: Int) -> Bool {
 }
 
 pub spec fn Line.has_edge(self, position: Int) -> Bool {
-  @first_edge <= position < @first_edge + 3 * @rides.size - 1
+  @first_edge <= position < @first_edge + @edge_count()
+}
+
+// The stretch that one of the edges for getting off comes from.
+pub spec fn Line.stretch_left_by(self, position: Int) -> Int { position - @getting_off(0) }
+
+pub spec fn Line.comes_next_in(self, graph: Graph) -> Bool {
+  @first_node == graph.node_count and @first_edge == graph.edges.size
+}
+
+// A graph with this many nodes and edges has room for the line's.
+pub spec fn Line.fits(self, nodes: Int, edges: Int) -> Bool {
+  @first_node + @rides.size <= nodes and @first_edge + @edge_count() <= edges
 }
 
 // The graph has this line's nodes and edges, and no other edge touches those nodes.
 pub spec fn Line.is_in(self, graph: Graph) -> Bool {
-  @first_node + @rides.size <= graph.node_count
-    and @first_edge + 3 * @rides.size - 1 <= graph.edges.size
+  @fits(graph.node_count, graph.edges.size)
     and (every stop in @stops { stop < @first_node })
     and every position, edge in graph.edges { @allows(position, edge) }
 }
@@ -103,7 +135,8 @@ spec fn Line.is_partly_in(self, graph: Graph, earlier: Graph) -> Bool {
     and every position, edge in graph.edges { @allows(position, edge) }
 }
 
-pub spec fn Line.allows(self, position: Int, edge: Edge) -> Bool {
+// This spells the layout out again, so that a slip in the functions above can't pass unnoticed.
+spec fn Line.allows(self, position: Int, edge: Edge) -> Bool {
   if not @has_edge(position) { return not @has_node(edge.from) and not @has_node(edge.to) }
   on = position - @first_edge
   stay = on - @rides.size
@@ -131,7 +164,7 @@ pub spec fn Line.exit_from(self, plan: Plan, stretch: Int) -> Int {
   decreases @rides.size - stretch
   claim if stretch < @rides.size { stretch < result <= @rides.size }
 
-  stays = stretch + 1 < @rides.size and meaning.accepts(plan, @staying_on(0) + stretch)
+  stays = 0 <= stretch < @rides.size - 1 and meaning.accepts(plan, @staying_on(stretch))
   if stays { @exit_from(plan, stretch + 1) } else { stretch + 1 }
 }
 

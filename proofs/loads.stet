@@ -18,14 +18,14 @@ spec fn LineLoad.is_read_from(self, line: Line, counted: Flow) -> Bool {
   @riding.size == stretches
     and @on.size == stretches + 1
     and @off.size == stretches + 1
-    and (every i, each in @riding { each.value() == value_at(counted.nodes, line.first_node + i) })
+    and (every i, each in @riding { each.value() == value_at(counted.nodes, line.aboard(i)) })
     and (every i, each in @on {
       each.value()
-        == if i == stretches { whole(0) } else { value_at(counted.edges, line.getting_on(0) + i) }
+        == if i == stretches { whole(0) } else { value_at(counted.edges, line.getting_on(i)) }
     })
     and every i, each in @off {
       each.value()
-        == if i == 0 { whole(0) } else { value_at(counted.edges, line.getting_off(0) + i - 1) }
+        == if i == 0 { whole(0) } else { value_at(counted.edges, line.getting_off(i - 1)) }
     }
 }
 
@@ -117,7 +117,7 @@ proof fn line_is_balanced(graph: Graph, line: Line, counted: Flow, load: LineLoa
 // Those who stay on through a stop.
 spec fn staying(line: Line, counted: Flow, stop: Int) -> Ratio {
   if 0 < stop < line.rides.size {
-    value_at(counted.edges, line.staying_on(0) + stop - 1)
+    value_at(counted.edges, line.staying_on(stop - 1))
   } else {
     whole(0)
   }
@@ -125,10 +125,10 @@ spec fn staying(line: Line, counted: Flow, stop: Int) -> Ratio {
 
 // Those who ride a stretch got on or stayed on before it, and stay on or get off after it.
 proof fn count_aboard(graph: Graph, line: Line, counted: Flow, stretch: Int, count: Int) {
-  spec node = line.first_node + stretch
-  spec on = line.getting_on(0) + stretch
-  spec stay = line.staying_on(0) + stretch
-  spec off = line.getting_off(0) + stretch
+  spec node = line.aboard(stretch)
+  spec on = line.getting_on(stretch)
+  spec stay = line.staying_on(stretch)
+  spec off = line.getting_off(stretch)
 
   require line.is_in(graph), counted.edges.size == graph.edges.size
   require 0 <= stretch < line.rides.size, count <= graph.edges.size
