@@ -6,7 +6,7 @@ import big { Nat }
 import ./algebra
 import ./ratio { Ratio, quotient, whole }
 
-// A fraction that isn't negative. It's kept in lowest terms, so `==` compares values.
+// A fraction that isn't negative. Every one is in lowest terms, so `==` always compares values.
 pub type Fraction { pub readonly numerator: Nat, pub readonly denominator: Nat }
   where not denominator.is_zero()
 
@@ -67,7 +67,9 @@ pub fn Fraction.compare(self, other: Fraction) -> Int {
 // `mul` cancel before they multiply (Knuth, 4.5.1), which avoids that whenever either fraction is
 // short. Zeros, ones and equal denominators are common enough to be worth testing for first.
 pub fn Fraction.add(self, other: Fraction) -> Fraction {
-  claim result.value() == @value().plus(other.value()) by { is_sum(result, self, other) }
+  claim result.value() == @value().plus(other.value()) by {
+    is_sum(result.top(), result.bottom(), @top(), @bottom(), other.top(), other.bottom())
+  }
 
   if @is_zero() { return other }
   if other.is_zero() { return self }
@@ -78,7 +80,7 @@ pub fn Fraction.add(self, other: Fraction) -> Fraction {
 
   // Whatever the sum has in common with its denominator is a factor of both denominators.
   parts = cancel(@denominator, other.denominator)
-  sum = cancel(@numerator.mul(parts.right).add(other.numerator.mul(parts.left)), parts.common)
+  sum = cancel(parts.add_numerators(@numerator, other.numerator), parts.common)
   Fraction { numerator: sum.left, denominator: parts.left.mul(parts.right).mul(sum.right) }
 }
 
@@ -119,6 +121,12 @@ pub fn Fraction.to_fixed(self, places: Size) -> Text {
 
 // The greatest common divisor of two numbers, and what's left of each without it.
 type Canceled { common: Nat, left: Nat, right: Nat }
+
+// For two canceled denominators, returns the numerator of their fractions' sum, over the least
+// common multiple.
+fn Canceled.add_numerators(self, first: Nat, second: Nat) -> Nat {
+  first.mul(@right).add(second.mul(@left))
+}
 
 fn cancel(left: Nat, right: Nat) -> Canceled {
   claim result.common.value() > 0

@@ -9,9 +9,11 @@ part of fraction
 // but just once, which is quicker if the terms share most of their factors.
 pub type Canceling = after_each_join | at_the_end
 
-// Each subtotal is over twice as long as the next, so together they're under twice the first. They
-// needn't be in lowest terms, so no other module may see them.
-pub type Sum { canceling: Canceling, subtotals: List<Fraction> }
+// Unlike a Fraction, this needn't be in lowest terms, so `==` doesn't compare values.
+type Subtotal { numerator: Nat, denominator: Nat } where not denominator.is_zero()
+
+// Each subtotal is over twice as long as the next, so together they're under twice the first.
+pub type Sum { canceling: Canceling, subtotals: List<Subtotal> }
 
 pub fn Sum.new(canceling: Canceling) -> Sum {
   claim result.value() == whole(0)
@@ -30,16 +32,16 @@ pub fn Sum.add(edit self, take term: Fraction) {
 
   proof algebra.zero_and_one(@value())
   if term.is_zero() { return }
-  while @subtotals.last() is some(last) and last.length() <= 2 * term.length() {
-    invariant value_of(@subtotals).plus(term.value()) == (old self).value().plus((old term).value())
+  var joined = Subtotal.of_fraction(term)
+  while @subtotals.last() is some(last) and last.length() <= 2 * joined.length() {
+    invariant value_of(@subtotals).plus(joined.value())
+      == (old self).value().plus((old term).value())
     decreases @subtotals.size
 
-    proof regroup_last(@subtotals, term.value())
-    term = @canceling.join(last, term)
-    _ = @subtotals.pop()
+    joined = @join_last(joined)
   }
 
-  @subtotals.push(term)
+  @subtotals.push(joined)
 }
 
 // Returns the sum in lowest terms.
@@ -47,58 +49,77 @@ pub fn Sum.total(take self) -> Fraction {
   claim result.value() == (old self).value()
 
   var total = @subtotals.pop() else return Fraction(0)
-  while @subtotals.last() is some(last) {
+  while not @subtotals.is_empty() {
     invariant value_of(@subtotals).plus(total.value()) == (old self).value()
     decreases @subtotals.size
 
-    proof regroup_last(@subtotals, total.value())
-    total = @canceling.join(last, total)
-    _ = @subtotals.pop()
+    total = @join_last(total)
   }
 
   proof algebra.zero_and_one(total.value())
+  @canceling.to_fraction(total)
+}
+
+// Takes the last subtotal out, and returns it with the other one added.
+fn Sum.join_last(edit self, take other: Subtotal) -> Subtotal {
+  proved require not @subtotals.is_empty()
+  claim @subtotals.size == old @subtotals.size - 1
+  claim value_of(@subtotals).plus(result.value())
+    == value_of(old @subtotals).plus((old other).value())
+
+  proof regroup_last(@subtotals, other.value())
+  last = @subtotals.pop() else panic("there's a subtotal")
   match @canceling {
-    :after_each_join => total
-    :at_the_end => total.in_lowest_terms()
+    :after_each_join =>
+      Subtotal.of_fraction(@canceling.to_fraction(last).add(@canceling.to_fraction(other)))
+    :at_the_end => last.add(other)
   }
 }
 
-fn Canceling.join(self, a: Fraction, b: Fraction) -> Fraction {
-  claim result.value() == a.value().plus(b.value())
-
-  match self {
-    :after_each_join => a.add(b)
-    :at_the_end => a.add_without_canceling(b)
+// This is the only way from a subtotal to a Fraction. If each join cancels, then every subtotal was
+// a Fraction before, and is in lowest terms already.
+fn Canceling.to_fraction(self, take subtotal: Subtotal) -> Fraction {
+  claim result.value() == (old subtotal).value() by {
+    is_made_of(result, (old subtotal).top(), (old subtotal).bottom())
   }
+
+  Subtotal { numerator, denominator } = take subtotal
+  if self is :after_each_join { return Fraction { numerator, denominator } }
+  parts = cancel(numerator, denominator)
+  Fraction { numerator: parts.left, denominator: parts.right }
+}
+
+fn Subtotal.of_fraction(take fraction: Fraction) -> Subtotal {
+  claim result.value() == (old fraction).value()
+
+  Fraction { numerator, denominator } = take fraction
+  Subtotal { numerator, denominator }
 }
 
 // The result is over the least common multiple of the two denominators.
-fn Fraction.add_without_canceling(self, other: Fraction) -> Fraction {
-  claim result.value() == @value().plus(other.value()) by { is_sum(result, self, other) }
+fn Subtotal.add(self, other: Subtotal) -> Subtotal {
+  claim result.value() == @value().plus(other.value()) by {
+    is_sum(result.top(), result.bottom(), @top(), @bottom(), other.top(), other.bottom())
+  }
 
   parts = cancel(@denominator, other.denominator)
-  Fraction {
-    numerator: @numerator.mul(parts.right).add(other.numerator.mul(parts.left)),
+  Subtotal {
+    numerator: parts.add_numerators(@numerator, other.numerator),
     denominator: @denominator.mul(parts.right),
   }
 }
 
-fn Fraction.in_lowest_terms(self) -> Fraction {
-  claim result.value() == @value() by { is_made_of(result, @top(), @bottom()) }
-
-  parts = cancel(@numerator, @denominator)
-  Fraction { numerator: parts.left, denominator: parts.right }
-}
-
 // The length of the denominator, in words of 64 bits.
-fn Fraction.length(self) -> Size { @denominator.limbs.size }
+fn Subtotal.length(self) -> Size { @denominator.limbs.size }
 
-spec fn value_of(terms: [Fraction]) -> Ratio {
+spec fn Subtotal.value(self) -> Ratio { quotient(@top(), @bottom()) }
+
+spec fn value_of(terms: [Subtotal]) -> Ratio {
   last = terms.last() else return whole(0)
   value_of(terms[..terms.size - 1]).plus(last.value())
 }
 
-proof fn regroup_last(terms: [Fraction], extra: Ratio) {
+proof fn regroup_last(terms: [Subtotal], extra: Ratio) {
   require terms.size > 0
 
   spec earlier = value_of(terms[..terms.size - 1])

@@ -1,29 +1,40 @@
-// Lemmas that tie a Fraction's two numbers to its value.
+// Lemmas that tie the two numbers of a Fraction or a Subtotal to its value.
 part of fraction
 
 spec fn Fraction.top(self) -> Int { @numerator.value() }
 
 spec fn Fraction.bottom(self) -> Int { @denominator.value() }
 
+spec fn Subtotal.top(self) -> Int { @numerator.value() }
+
+spec fn Subtotal.bottom(self) -> Int { @denominator.value() }
+
 proof fn is_made_of(made: Fraction, top: Int, bottom: Int) {
   require bottom > 0, made.top() * bottom == top * made.bottom()
-  claim made.value().is_quotient(top, bottom)
-  claim made.value() == quotient(top, bottom) by {
-    ratio.same_value(made.value(), quotient(top, bottom), top, bottom)
+  claim made.value().is_quotient(top, bottom) and made.value() == quotient(top, bottom)
+
+  same_quotient(made.top(), made.bottom(), top, bottom)
+}
+
+proof fn same_quotient(a: Int, b: Int, c: Int, d: Int) {
+  require b > 0, d > 0, a * d == c * b
+  claim quotient(a, b).is_quotient(c, d)
+  claim quotient(a, b) == quotient(c, d) by {
+    ratio.same_value(quotient(a, b), quotient(c, d), c, d)
   }
 }
 
-proof fn is_sum(sum: Fraction, x: Fraction, y: Fraction) {
-  spec top = x.top() * y.bottom() + y.top() * x.bottom()
-  spec bottom = x.bottom() * y.bottom()
+// Shows that top / bottom is a / b + c / d.
+proof fn is_sum(top: Int, bottom: Int, a: Int, b: Int, c: Int, d: Int) {
+  spec (x, y) = (quotient(a, b), quotient(c, d))
 
-  require sum.top() * bottom == top * sum.bottom()
+  require bottom > 0, b > 0, d > 0, top * (b * d) == (a * d + c * b) * bottom
 
-  claim sum.value() == x.value().plus(y.value())
+  claim quotient(top, bottom) == x.plus(y)
 
-  is_made_of(sum, top, bottom)
-  ratio.sum_of_quotients(x.value(), x.top(), x.bottom(), y.value(), y.top(), y.bottom())
-  ratio.same_value(sum.value(), x.value().plus(y.value()), top, bottom)
+  same_quotient(top, bottom, a * d + c * b, b * d)
+  ratio.sum_of_quotients(x, a, b, y, c, d)
+  ratio.same_value(quotient(top, bottom), x.plus(y), a * d + c * b, b * d)
 }
 
 proof fn is_product(product: Fraction, x: Fraction, y: Fraction) {
