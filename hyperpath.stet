@@ -13,7 +13,7 @@ part proofs/loads, proofs/whole_travelers
 
 import big { Nat }
 import ./core/algebra
-import ./core/assignment { Trip }
+import ./core/assignment
 import ./core/balance { value_at }
 import ./core/conservation
 import ./core/flow { Flow }
@@ -26,7 +26,7 @@ import ./core/ratio { whole }
 import ./core/rounding
 import ./core/search
 import ./core/tally
-import ./core/timing
+import ./core/trip { Trip, served, served_from }
 
 // Times, chances and numbers of travelers are all exact fractions.
 pub type Fraction = fraction.Fraction

@@ -110,28 +110,20 @@ fn Strategy.place(self, travelers: [(Str, Int)]) -> List<Fraction> fails Unknown
       }
   }
 
-  var starting = List.filled(@network.graph.node_count, Fraction(0))
-  proof conservation.total_of_nobody(starting, starting.size)
+  var trips = List<Trip>()
   for at, (origin, count) in travelers {
-    invariant starting.size == @network.names.size
-    invariant balance.total(starting, starting.size)
-      == whole(travelers[..at].sum(((_, each)) => each))
-    invariant every node, here in starting {
-      here.value() == whole(setting_out(travelers[..at], @network.names[node]))
-        and (meaning.reaches(@plan, node) or here.value() == whole(0))
+    invariant served(@plan, trips) == travelers[..at].sum(((_, each)) => each)
+    invariant every node, name in @network.names {
+      served_from(@plan, trips, node) == setting_out(travelers[..at], name)
     }
 
     node = @network.node(origin)
     if count < 0 { fail BadOrigin.negative_travelers(origin) }
     if count > 0 and @plan.outlooks[node] is none { fail BadOrigin.cut_off(origin) }
-    spec before = starting
-    starting[node] = starting[node].add(Fraction(count))
-    proof conservation.add_to_total(before, starting, node, whole(count), starting.size)
-    proof algebra.add_wholes(travelers[..at].sum(((_, each)) => each), count)
-    proof algebra.add_wholes(setting_out(travelers[..at], origin), count)
+    trips.push(Trip { origin: node, destination: @plan.destination, travelers: count })
   }
 
-  starting
+  trip.place(@plan, trips)
 }
 
 // Turns counts on the graph into what a caller sees.

@@ -7,14 +7,13 @@ import ./conservation
 import ./flow { Flow }
 import ./fraction { Fraction, Sum }
 import ./graph { Edge, Graph }
-import ./meaning { reaches }
+import ./meaning
 import ./plan { Plan }
 import ./ratio { Ratio, whole }
 import ./search
 import ./tally { Measure, accounts_for, share, subtotal }
-import ./timing { moving, promised }
-
-pub data Trip { origin: Size, destination: Size, travelers: Int } where travelers >= 0
+import ./timing { moving }
+import ./trip { Trip, is_placed, minutes_ahead, place, served, served_from }
 
 // The flows of all the trips together, their minutes and boardings, and whether each trip has
 // travelers with no way to go.
@@ -75,10 +74,11 @@ pub fn assign(graph: Graph, is_on_foot: [Bool], trips: [Trip]) -> Outcome {
       is_unserved[row] = plan.outlooks[trips[row].origin] is none
     }
 
-    starting = place(graph, plan, trips, rows)
+    group = rows.map(row => trips[row])
+    starting = place(plan, group)
     spec placed = starting
     counted = flow.follow(graph, plan, starting)
-    proof follow_rows(graph, plan, trips, rows, placed, counted)
+    proof follow_rows(graph, plan, trips, rows, group, placed, counted)
 
     spec before = total
     spec waited = waiting.value()
@@ -129,29 +129,6 @@ fn by_destination(graph: Graph, trips: [Trip]) -> List<List<Size>> {
   }
 
   rows
-}
-
-// Returns the number of these rows' travelers who set out from each node, unless it's cut off.
-fn place(graph: Graph, plan: Plan, trips: [Trip], rows: [Size]) -> List<Fraction> {
-  proved require are_in(graph, trips) and are_bound_by(graph, plan, trips, rows)
-  claim is_placed(graph, plan, trips, rows, rows.size, result)
-
-  var starting = List.filled(graph.node_count, Fraction(0))
-  proof place_nobody(graph, plan, trips, rows, starting)
-  for at, row in rows {
-    // `starting` has just the rows so far, and `place_row` extends that by one.
-    invariant is_placed(graph, plan, trips, rows, at, starting)
-
-    Trip { origin, travelers, .. } = trips[row]
-    spec before = starting
-    if plan.outlooks[origin] is not none {
-      starting[origin] = starting[origin].add(Fraction(travelers))
-    }
-
-    proof place_row(graph, plan, trips, rows, at, before, starting)
-  }
-
-  starting
 }
 
 // Everybody who waits at a node boards there, and nobody boards without waiting. One plan's counts

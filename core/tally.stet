@@ -1,6 +1,5 @@
 // What it means for many trips to be counted rightly. These definitions are for claims, and are
 // never compiled.
-import ./assignment { Trip }
 import ./balance { entering, leaving }
 import ./flow { Flow }
 import ./graph { Graph }
@@ -9,6 +8,7 @@ import ./plan { Plan }
 import ./ratio { Ratio, whole }
 import ./search
 import ./timing
+import ./trip { Trip }
 
 pub spec fn plan_for(graph: Graph, trip: Trip) -> Plan? {
   if trip.destination < graph.node_count {

@@ -38,117 +38,29 @@ spec fn are_bound_by(graph: Graph, plan: Plan, trips: [Trip], rows: [Int]) -> Bo
   }
 }
 
-spec fn is_placed(
+// What `place` counts by one plan is what the tally counts by each trip's own.
+proof fn placed_as_tallied(
   graph: Graph,
   plan: Plan,
   trips: [Trip],
   rows: [Int],
-  count: Int,
-  starting: [Fraction],
-) -> Bool {
-  require count <= rows.size
-
-  starting.size == graph.node_count
-    and promised(plan, starting, starting.size) == over(graph, trips, rows, :minutes, count)
-    and every node, here in starting {
-      here.value() == over(graph, trips, rows, :setting_out(node), count)
-        and (reaches(plan, node) or here.value() == whole(0))
-        and over(graph, trips, rows, :arriving(node), count)
-          == if node == plan.destination {
-            balance.total(starting, starting.size)
-          } else {
-            whole(0)
-          }
-    }
-}
-
-proof fn place_nobody(graph: Graph, plan: Plan, trips: [Trip], rows: [Int], starting: [Fraction]) {
-  require starting.size == graph.node_count, every each in starting { each.value() == whole(0) }
-  claim is_placed(graph, plan, trips, rows, 0, starting)
-
-  conservation.total_of_nobody(starting, starting.size)
-  promise_nothing(plan, starting, starting.size)
-}
-
-proof fn promise_nothing(plan: Plan, starting: [Fraction], count: Int) {
-  require every each in starting { each.value() == whole(0) }
-  decreases count
-  claim promised(plan, starting, count) == whole(0)
-
-  if count > 0 { promise_nothing(plan, starting, count - 1) }
-}
-
-proof fn place_row(
-  graph: Graph,
-  plan: Plan,
-  trips: [Trip],
-  rows: [Int],
-  at: Int,
-  before: [Fraction],
-  after: [Fraction],
+  group: [Trip],
+  node: Int,
 ) {
-  require are_in(graph, trips), are_bound_by(graph, plan, trips, rows), 0 <= at < rows.size
-  require is_placed(graph, plan, trips, rows, at, before), after.size == before.size
+  require are_bound_by(graph, plan, trips, rows), group.size <= rows.size
+  require every i, each in group { each == trips[rows[i]] }
+  decreases group.size
+  claim over(graph, trips, rows, :setting_out(node), group.size)
+    == whole(served_from(plan, group, node))
+  claim over(graph, trips, rows, :arriving(node), group.size)
+    == whole(if node == plan.destination { served(plan, group) } else { 0 })
+  claim over(graph, trips, rows, :minutes, group.size) == minutes_ahead(plan, group)
 
-  spec trip = trips[rows[at]]
-
-  require every node, here in after {
-    earlier = before[node].value()
-    here.value()
-      == if node == trip.origin and reaches(plan, node) {
-        earlier.plus(whole(trip.travelers))
-      } else {
-        earlier
-      }
-  }
-
-  claim is_placed(graph, plan, trips, rows, at + 1, after)
-
-  added = whole(if reaches(plan, trip.origin) { trip.travelers } else { 0 })
-  algebra.zero_and_one(whole(0))
-  conservation.add_to_total(before, after, trip.origin, added, after.size)
-  add_to_promise(plan, before, after, trip.origin, added, after.size)
-  algebra.zero_and_one(meaning.minutes_from(plan, trip.origin))
-  prove share(graph, trip, :minutes) == added.times(meaning.minutes_from(plan, trip.origin))
-  prove every node, here in after {
-    here.value() == over(graph, trips, rows, :setting_out(node), at + 1)
-  } by {
-    algebra.zero_and_one(before[node].value())
-  }
-}
-
-proof fn add_to_promise(
-  plan: Plan,
-  before: [Fraction],
-  after: [Fraction],
-  at: Int,
-  added: Ratio,
-  count: Int,
-) {
-  spec extra = added.times(meaning.minutes_from(plan, at))
-
-  require after.size == before.size, count <= before.size, 0 <= at
-  require every i, each in after {
-    each.value() == if i == at { before[i].value().plus(added) } else { before[i].value() }
-  }
-
-  decreases count
-
-  claim promised(plan, after, count)
-    == if at < count {
-      promised(plan, before, count).plus(extra)
-    } else {
-      promised(plan, before, count)
-    }
-
-  if count <= 0 { return }
-  add_to_promise(plan, before, after, at, added, count - 1)
-  minutes = meaning.minutes_from(plan, count - 1)
-  (so_far, last) = (promised(plan, before, count - 1), before[count - 1].value().times(minutes))
-  algebra.distribute(minutes, before[count - 1].value(), added)
-  algebra.commute(minutes, before[count - 1].value().plus(added))
-  algebra.regroup_sum(so_far, extra, last)
-  algebra.regroup_sum(so_far, last, extra)
+  last = group.last() else return
+  earlier = group[..group.size - 1]
+  placed_as_tallied(graph, plan, trips, rows, earlier, node)
+  algebra.zero_and_one(meaning.minutes_from(plan, last.origin))
+  algebra.commute(whole(0), meaning.minutes_from(plan, last.origin))
 }
 
 // The flow and the waiting are just those of the trips at these positions.
@@ -176,10 +88,12 @@ proof fn follow_rows(
   plan: Plan,
   trips: [Trip],
   rows: [Int],
+  group: [Trip],
   starting: [Fraction],
   counted: Flow,
 ) {
-  require meaning.is_best(graph, plan), is_placed(graph, plan, trips, rows, rows.size, starting)
+  require are_bound_by(graph, plan, trips, rows), is_placed(plan, group, starting)
+  require group.size == rows.size, every i, each in group { each == trips[rows[i]] }
   require balance.follows(graph, plan, starting, counted)
   claim accounts_for_rows(
     graph,
@@ -191,10 +105,14 @@ proof fn follow_rows(
 
   conservation.everybody_arrives(graph, plan, starting, counted)
   timing.the_promised_time_is_spent(graph, plan, starting, counted)
+  placed_as_tallied(graph, plan, trips, rows, group, 0)
   prove every node, here in counted.nodes {
-    here.value() == over(graph, trips, rows, :arriving(node), rows.size)
-      .plus(leaving(graph, counted.edges, node))
+    here.value() == over(graph, trips, rows, :setting_out(node), rows.size)
+        .plus(entering(graph, counted.edges, node))
+      and here.value() == over(graph, trips, rows, :arriving(node), rows.size)
+        .plus(leaving(graph, counted.edges, node))
   } by {
+    placed_as_tallied(graph, plan, trips, rows, group, node)
     algebra.zero_and_one(here.value())
     algebra.commute(here.value(), whole(0))
   }
