@@ -27,6 +27,7 @@ import ./core/rounding
 import ./core/search
 import ./core/tally
 import ./core/trip { Trip, served, served_from }
+import ./core/usage { Usage }
 
 // Times, chances and numbers of travelers are all exact fractions.
 pub type Fraction = fraction.Fraction

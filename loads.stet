@@ -87,8 +87,8 @@ pub fn Strategy.loads(self, travelers: [(Str, Int)]) -> Loads fails UnknownNode 
   prove every node, name in @network.names {
     name is not none or balance.is_passed_through(graph, counted, node)
   } by {
-    algebra.commute(whole(0), balance.entering(graph, counted.edges, node))
-    algebra.zero_and_one(balance.entering(graph, counted.edges, node))
+    algebra.commute(whole(0), balance.entering(graph, counted.taking(), node))
+    algebra.zero_and_one(balance.entering(graph, counted.taking(), node))
     prove if name is none { setting_out(travelers, name) == 0 }
   }
 

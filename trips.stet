@@ -57,14 +57,14 @@ pub fn Network.assign(self, rows: [(Str, Str, Int)]) -> Assignment fails BadTrip
 
   trips = @trips(rows)
   is_on_foot = List.filled_by(@roles.size, position => @is_on_foot(position))
-  assignment.Outcome { flow: counted, waiting, riding, walking, boardings, is_unserved } =
-    assignment.assign(@graph, is_on_foot, trips)
+  assignment.Outcome { usage, is_unserved } = assignment.assign(@graph, is_on_foot, trips)
   var unserved = List<(Text, Text, Int)>()
   for row, (origin, destination, count) in rows {
     if is_unserved[row] { unserved.push((origin, destination, count)) }
   }
 
-  proof nobody_starts_aboard(self, trips, counted, waiting.value())
+  proof nobody_starts_aboard(self, trips, usage)
+  Usage { flow: counted, waiting, riding, walking, boardings } = take usage
   spec final = counted
   loads = @loads_of(counted)
   proof balances_carry_over(self, final, loads)

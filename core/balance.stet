@@ -18,7 +18,7 @@ pub spec fn counts_everybody(graph: Graph, starting: [Fraction], flow: Flow) -> 
     and flow.nodes.size == graph.node_count
     and flow.edges.size == graph.edges.size
     and every node, here in flow.nodes {
-      here.value() == starting[node].value().plus(entering(graph, flow.edges, node))
+      here.value() == starting[node].value().plus(entering(graph, flow.taking(), node))
     }
 }
 
@@ -30,12 +30,13 @@ pub spec fn has_its_share(graph: Graph, plan: Plan, flow: Flow, position: Int) -
   taking.value() == here.value().times(chance_of(plan, position))
 }
 
-// `taking` has the number of travelers who take each edge.
-pub spec fn entering(graph: Graph, taking: [Fraction], node: Int) -> Ratio {
+// `taking` has the number of travelers who take each edge. It's given as Ratios, so that these
+// definitions suit a flow that's still being added up too.
+pub spec fn entering(graph: Graph, taking: [Ratio], node: Int) -> Ratio {
   passing(graph.edges, taking, :to, node, node + 1, graph.edges.size)
 }
 
-pub spec fn leaving(graph: Graph, taking: [Fraction], node: Int) -> Ratio {
+pub spec fn leaving(graph: Graph, taking: [Ratio], node: Int) -> Ratio {
   passing(graph.edges, taking, :from, node, node + 1, graph.edges.size)
 }
 
@@ -45,7 +46,7 @@ pub type End = from | to
 // low..high.
 pub spec fn passing(
   edges: [Edge],
-  taking: [Fraction],
+  taking: [Ratio],
   end: End,
   low: Int,
   high: Int,
@@ -57,11 +58,7 @@ pub spec fn passing(
   if count <= 0 { return whole(0) }
   before = passing(edges, taking, end, low, high, count - 1)
   node = if end is :from { edges[count - 1].from } else { edges[count - 1].to }
-  if low <= node < high and count <= taking.size {
-    before.plus(taking[count - 1].value())
-  } else {
-    before
-  }
+  if low <= node < high and count <= taking.size { before.plus(taking[count - 1]) } else { before }
 }
 
 // Adds up the first `count` of these.
@@ -76,6 +73,14 @@ pub spec fn total(travelers: [Fraction], count: Int) -> Ratio {
   }
 }
 
+pub spec fn values(travelers: [Fraction]) -> [Ratio] {
+  opaque
+
+  claim result.size == travelers.size and every i, value in result { value == travelers[i].value() }
+
+  travelers.map(each => each.value())
+}
+
 // A number that the list doesn't have is read as zero.
 pub spec fn value_at(travelers: [Fraction], at: Int) -> Ratio {
   if 0 <= at < travelers.size { travelers[at].value() } else { whole(0) }
@@ -83,6 +88,6 @@ pub spec fn value_at(travelers: [Fraction], at: Int) -> Ratio {
 
 // Everybody who is at this node came by an edge, and leaves by one.
 pub spec fn is_passed_through(graph: Graph, flow: Flow, node: Int) -> Bool {
-  value_at(flow.nodes, node) == entering(graph, flow.edges, node)
-    and value_at(flow.nodes, node) == leaving(graph, flow.edges, node)
+  value_at(flow.nodes, node) == entering(graph, flow.taking(), node)
+    and value_at(flow.nodes, node) == leaving(graph, flow.taking(), node)
 }

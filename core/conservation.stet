@@ -25,7 +25,7 @@ pub proof fn everybody_arrives(graph: Graph, plan: Plan, starting: [Fraction], f
   require is_sound(graph, plan, starting, flow)
   claim flow.nodes[plan.destination].value() == total(starting, starting.size)
   claim every node, here in flow.nodes {
-    leaving(graph, flow.edges, node)
+    leaving(graph, flow.taking(), node)
       == if node == plan.destination { whole(0) } else { here.value() }
   } by {
     nobody_stays(graph, plan, starting, flow, node)
@@ -33,14 +33,14 @@ pub proof fn everybody_arrives(graph: Graph, plan: Plan, starting: [Fraction], f
 
   (edges, nodes) = (graph.edges, graph.node_count)
   add_up_nodes(graph, plan, starting, flow, nodes)
-  edges_have_two_ends(graph, flow.edges, edges.size)
-  moving = passing(edges, flow.edges, :to, 0, nodes, edges.size)
+  edges_have_two_ends(graph, flow.taking(), edges.size)
+  moving = passing(edges, flow.taking(), :to, 0, nodes, edges.size)
   algebra.cancel_sum(flow.nodes[plan.destination].value(), total(starting, nodes), moving)
 }
 
 proof fn nobody_stays(graph: Graph, plan: Plan, starting: [Fraction], flow: Flow, node: Int) {
   require is_sound(graph, plan, starting, flow), 0 <= node < graph.node_count
-  claim leaving(graph, flow.edges, node)
+  claim leaving(graph, flow.taking(), node)
     == if node == plan.destination { whole(0) } else { flow.nodes[node].value() }
 
   add_up_shares(graph, plan, starting, flow, node, graph.edges.size)
@@ -62,11 +62,11 @@ proof fn add_up_shares(
   require count <= graph.edges.size
   decreases count
 
-  claim passing(graph.edges, flow.edges, :from, node, node + 1, count)
+  claim passing(graph.edges, flow.taking(), :from, node, node + 1, count)
     == flow.nodes[node].value().times(chances)
   claim is_on_the_way(plan, node) or chances == whole(0)
   claim reaches(plan, node)
-    or passing(graph.edges, flow.edges, :to, node, node + 1, count) == whole(0)
+    or passing(graph.edges, flow.taking(), :to, node, node + 1, count) == whole(0)
 
   here = flow.nodes[node].value()
   algebra.zero_and_one(here)
@@ -84,21 +84,21 @@ proof fn add_up_nodes(graph: Graph, plan: Plan, starting: [Fraction], flow: Flow
   require is_sound(graph, plan, starting, flow), 0 <= limit <= graph.node_count
   decreases limit
   claim staying(plan, flow, limit)
-      .plus(passing(graph.edges, flow.edges, :from, 0, limit, graph.edges.size))
+      .plus(passing(graph.edges, flow.taking(), :from, 0, limit, graph.edges.size))
     == total(starting, limit)
-      .plus(passing(graph.edges, flow.edges, :to, 0, limit, graph.edges.size))
+      .plus(passing(graph.edges, flow.taking(), :to, 0, limit, graph.edges.size))
 
   (edges, node) = (graph.edges, limit - 1)
   if limit == 0 {
-    split_nodes(edges, flow.edges, :from, 0, edges.size)
-    split_nodes(edges, flow.edges, :to, 0, edges.size)
+    split_nodes(edges, flow.taking(), :from, 0, edges.size)
+    split_nodes(edges, flow.taking(), :to, 0, edges.size)
     return
   }
 
   add_up_nodes(graph, plan, starting, flow, node)
   nobody_stays(graph, plan, starting, flow, node)
-  split_nodes(edges, flow.edges, :from, node, edges.size)
-  split_nodes(edges, flow.edges, :to, node, edges.size)
+  split_nodes(edges, flow.taking(), :from, node, edges.size)
+  split_nodes(edges, flow.taking(), :to, node, edges.size)
   here = flow.nodes[node].value()
   stays = if node == plan.destination { here } else { whole(0) }
   algebra.zero_and_one(here)
@@ -108,14 +108,14 @@ proof fn add_up_nodes(graph: Graph, plan: Plan, starting: [Fraction], flow: Flow
   algebra.swap_middle(
     staying(plan, flow, node),
     stays,
-    passing(edges, flow.edges, :from, 0, node, edges.size),
-    leaving(graph, flow.edges, node),
+    passing(edges, flow.taking(), :from, 0, node, edges.size),
+    leaving(graph, flow.taking(), node),
   )
   algebra.swap_middle(
     total(starting, node),
     starting[node].value(),
-    passing(edges, flow.edges, :to, 0, node, edges.size),
-    entering(graph, flow.edges, node),
+    passing(edges, flow.taking(), :to, 0, node, edges.size),
+    entering(graph, flow.taking(), node),
   )
 }
 
@@ -127,7 +127,7 @@ spec fn staying(plan: Plan, flow: Flow, limit: Int) -> Ratio {
   }
 }
 
-proof fn split_nodes(edges: [Edge], taking: [Fraction], end: balance.End, node: Int, count: Int) {
+proof fn split_nodes(edges: [Edge], taking: [Ratio], end: balance.End, node: Int, count: Int) {
   require 0 <= node, count <= edges.size, taking.size == edges.size
   decreases count
   claim passing(edges, taking, end, 0, 0, count) == whole(0)
@@ -139,12 +139,12 @@ proof fn split_nodes(edges: [Edge], taking: [Fraction], end: balance.End, node: 
   split_nodes(edges, taking, end, node, count - 1)
   below = passing(edges, taking, end, 0, node, count - 1)
   at = passing(edges, taking, end, node, node + 1, count - 1)
-  last = taking[count - 1].value()
+  last = taking[count - 1]
   algebra.regroup_sum(below, at, last)
   algebra.regroup_sum(below, last, at)
 }
 
-proof fn edges_have_two_ends(graph: Graph, taking: [Fraction], count: Int) {
+proof fn edges_have_two_ends(graph: Graph, taking: [Ratio], count: Int) {
   require count <= graph.edges.size
   decreases count
   claim passing(graph.edges, taking, :from, 0, graph.node_count, count)

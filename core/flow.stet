@@ -7,10 +7,12 @@ import ./fraction { Fraction }
 import ./graph { Edge, Graph }
 import ./meaning { accepts, chance_of, rank_of }
 import ./plan { Plan }
-import ./ratio { whole }
+import ./ratio { Ratio, whole }
 
 // The expected number of travelers who are ever at each node, and who take each edge.
 pub data Flow { nodes: List<Fraction>, edges: List<Fraction> }
+
+pub spec fn Flow.taking(self) -> [Ratio] { balance.values(@edges) }
 
 // `starting` has the number of travelers who set out from each node.
 pub fn follow(graph: Graph, plan: Plan, take starting: List<Fraction>) -> Flow {

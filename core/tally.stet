@@ -1,7 +1,6 @@
 // What it means for many trips to be counted rightly. These definitions are for claims, and are
 // never compiled.
 import ./balance { entering, leaving }
-import ./flow { Flow }
 import ./graph { Graph }
 import ./meaning { minutes_from, reaches }
 import ./plan { Plan }
@@ -39,42 +38,40 @@ pub spec fn share(graph: Graph, trip: Trip, measure: Measure) -> Ratio {
 }
 
 pub spec fn total(graph: Graph, trips: [Trip], measure: Measure) -> Ratio {
-  subtotal(graph, trips, measure, graph.node_count, trips.size)
+  last = trips.last() else return whole(0)
+  total(graph, trips[..trips.size - 1], measure).plus(share(graph, last, measure))
 }
 
-// Adds up those of the first `count` trips whose destinations are below `limit`.
-pub spec fn subtotal(
-  graph: Graph,
-  trips: [Trip],
-  measure: Measure,
-  limit: Int,
-  count: Int,
-) -> Ratio {
-  require count <= trips.size
-  decreases count
+// The travelers at each node and on each edge, and the minutes that they spend waiting and moving.
+pub spec data Figures { nodes: [Ratio], edges: [Ratio], waiting: Ratio, moving: Ratio }
 
-  if count <= 0 { return whole(0) }
-  before = subtotal(graph, trips, measure, limit, count - 1)
-  trip = trips[count - 1]
-  if trip.destination < limit { before.plus(share(graph, trip, measure)) } else { before }
-}
-
-// The flow and the waiting are just those of the trips whose destinations are below `limit`.
-pub spec fn accounts_for(
-  graph: Graph,
-  trips: [Trip],
-  limit: Int,
-  flow: Flow,
-  waiting: Ratio,
-) -> Bool {
-  flow.nodes.size == graph.node_count
-    and flow.edges.size == graph.edges.size
-    and waiting.plus(timing.moving(graph.edges, flow.edges, graph.edges.size))
-      == subtotal(graph, trips, :minutes, limit, trips.size)
-    and every node, here in flow.nodes {
-      here.value() == subtotal(graph, trips, :setting_out(node), limit, trips.size)
-          .plus(entering(graph, flow.edges, node))
-        and here.value() == subtotal(graph, trips, :arriving(node), limit, trips.size)
-          .plus(leaving(graph, flow.edges, node))
+// The figures are just those of these trips.
+pub spec fn accounts_for(graph: Graph, trips: [Trip], figures: Figures) -> Bool {
+  figures.nodes.size == graph.node_count
+    and figures.edges.size == graph.edges.size
+    and figures.moving == timing.moving(graph.edges, figures.edges, graph.edges.size)
+    and figures.waiting.plus(figures.moving) == total(graph, trips, :minutes)
+    and every node, here in figures.nodes {
+      here == total(graph, trips, :setting_out(node)).plus(entering(graph, figures.edges, node))
+        and here == total(graph, trips, :arriving(node)).plus(leaving(graph, figures.edges, node))
     }
+}
+
+pub spec fn Figures.are_zero(self) -> Bool {
+  (every each in @nodes { each == whole(0) })
+    and (every each in @edges { each == whole(0) })
+    and @waiting == whole(0)
+    and @moving == whole(0)
+}
+
+pub spec fn Figures.are_sums_of(self, a: Figures, b: Figures) -> Bool {
+  are_added(@nodes, a.nodes, b.nodes)
+    and are_added(@edges, a.edges, b.edges)
+    and @waiting == a.waiting.plus(b.waiting)
+    and @moving == a.moving.plus(b.moving)
+}
+
+// Each of `sums` is the item of `a` in its place, plus that of `b`.
+pub spec fn are_added(sums: [Ratio], a: [Ratio], b: [Ratio]) -> Bool {
+  a.size == sums.size and b.size == sums.size and every i, sum in sums { sum == a[i].plus(b[i]) }
 }

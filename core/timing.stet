@@ -32,13 +32,12 @@ pub spec fn waiting(plan: Plan, present: [Fraction], count: Int) -> Ratio {
 }
 
 // The minutes that are spent on the first `count` edges.
-pub spec fn moving(edges: [Edge], taking: [Fraction], count: Int) -> Ratio {
-  require count <= edges.size
+pub spec fn moving(edges: [Edge], taking: [Ratio], count: Int) -> Ratio {
+  require count <= edges.size, taking.size == edges.size
   decreases count
 
   if count <= 0 { return whole(0) }
-  moving(edges, taking, count - 1)
-    .plus(value_at(taking, count - 1).times(edges[count - 1].minutes.value()))
+  moving(edges, taking, count - 1).plus(taking[count - 1].times(edges[count - 1].minutes.value()))
 }
 
 pub proof fn the_promised_time_is_spent(
@@ -48,7 +47,7 @@ pub proof fn the_promised_time_is_spent(
   flow: Flow,
 ) {
   spec spent = waiting(plan, flow.nodes, graph.node_count)
-    .plus(moving(graph.edges, flow.edges, graph.edges.size))
+    .plus(moving(graph.edges, flow.taking(), graph.edges.size))
 
   require is_best(graph, plan), is_sound(graph, plan, starting, flow)
 
@@ -56,11 +55,11 @@ pub proof fn the_promised_time_is_spent(
 
   (edges, nodes) = (graph.edges, graph.node_count)
   add_up_nodes(graph, plan, starting, flow, nodes)
-  add_up_edges(graph, plan, flow.edges, edges.size)
-  onward = ahead(edges, plan, flow.edges, :to, 0, nodes, edges.size)
+  add_up_edges(graph, plan, flow.taking(), edges.size)
+  onward = ahead(edges, plan, flow.taking(), :to, 0, nodes, edges.size)
   algebra.regroup_sum(
     waiting(plan, flow.nodes, nodes),
-    moving(edges, flow.edges, edges.size),
+    moving(edges, flow.taking(), edges.size),
     onward,
   )
   algebra.cancel_sum(spent, promised(plan, starting, nodes), onward)
@@ -75,13 +74,13 @@ spec fn ahead_on(edge: Edge, plan: Plan, taking: Ratio, end: End) -> Ratio {
 spec fn ahead(
   edges: [Edge],
   plan: Plan,
-  taking: [Fraction],
+  taking: [Ratio],
   end: End,
   low: Int,
   high: Int,
   count: Int,
 ) -> Ratio {
-  require count <= edges.size
+  require count <= edges.size, taking.size == edges.size
   decreases count
 
   if count <= 0 { return whole(0) }
@@ -89,14 +88,14 @@ spec fn ahead(
   edge = edges[count - 1]
   node = if end is :from { edge.from } else { edge.to }
   if low <= node < high {
-    before.plus(ahead_on(edge, plan, value_at(taking, count - 1), end))
+    before.plus(ahead_on(edge, plan, taking[count - 1], end))
   } else {
     before
   }
 }
 
-proof fn add_up_edges(graph: Graph, plan: Plan, taking: [Fraction], count: Int) {
-  require count <= graph.edges.size
+proof fn add_up_edges(graph: Graph, plan: Plan, taking: [Ratio], count: Int) {
+  require count <= graph.edges.size, taking.size == graph.edges.size
   decreases count
   claim ahead(graph.edges, plan, taking, :from, 0, graph.node_count, count)
     == moving(graph.edges, taking, count)
@@ -105,7 +104,7 @@ proof fn add_up_edges(graph: Graph, plan: Plan, taking: [Fraction], count: Int) 
   if count <= 0 { return }
   add_up_edges(graph, plan, taking, count - 1)
   edge = graph.edges[count - 1]
-  last = value_at(taking, count - 1)
+  last = taking[count - 1]
   algebra.distribute(last, edge.minutes.value(), minutes_from(plan, edge.to))
   algebra.swap_middle(
     moving(graph.edges, taking, count - 1),
@@ -121,27 +120,27 @@ proof fn add_up_nodes(graph: Graph, plan: Plan, starting: [Fraction], flow: Flow
     0 <= limit <= graph.node_count
   decreases limit
   claim promised(plan, starting, limit)
-      .plus(ahead(graph.edges, plan, flow.edges, :to, 0, limit, graph.edges.size))
+      .plus(ahead(graph.edges, plan, flow.taking(), :to, 0, limit, graph.edges.size))
     == waiting(plan, flow.nodes, limit)
-      .plus(ahead(graph.edges, plan, flow.edges, :from, 0, limit, graph.edges.size))
+      .plus(ahead(graph.edges, plan, flow.taking(), :from, 0, limit, graph.edges.size))
 
   (edges, node) = (graph.edges, max(limit - 1, 0))
-  split_nodes(edges, plan, flow.edges, :from, node, edges.size)
-  split_nodes(edges, plan, flow.edges, :to, node, edges.size)
+  split_nodes(edges, plan, flow.taking(), :from, node, edges.size)
+  split_nodes(edges, plan, flow.taking(), :to, node, edges.size)
   if limit == 0 { return }
   add_up_nodes(graph, plan, starting, flow, node)
   one_node(graph, plan, starting, flow, node)
   algebra.swap_middle(
     promised(plan, starting, node),
     value_at(starting, node).times(minutes_from(plan, node)),
-    ahead(edges, plan, flow.edges, :to, 0, node, edges.size),
-    ahead(edges, plan, flow.edges, :to, node, node + 1, edges.size),
+    ahead(edges, plan, flow.taking(), :to, 0, node, edges.size),
+    ahead(edges, plan, flow.taking(), :to, node, node + 1, edges.size),
   )
   algebra.swap_middle(
     waiting(plan, flow.nodes, node),
     value_at(flow.nodes, node).times(wait_at(plan, node)),
-    ahead(edges, plan, flow.edges, :from, 0, node, edges.size),
-    ahead(edges, plan, flow.edges, :from, node, node + 1, edges.size),
+    ahead(edges, plan, flow.taking(), :from, 0, node, edges.size),
+    ahead(edges, plan, flow.taking(), :from, node, node + 1, edges.size),
   )
 }
 
@@ -150,21 +149,21 @@ proof fn one_node(graph: Graph, plan: Plan, starting: [Fraction], flow: Flow, no
   require is_best(graph, plan), is_sound(graph, plan, starting, flow), 0 <= node < graph.node_count
   claim value_at(starting, node)
       .times(minutes_from(plan, node))
-      .plus(ahead(graph.edges, plan, flow.edges, :to, node, node + 1, graph.edges.size))
+      .plus(ahead(graph.edges, plan, flow.taking(), :to, node, node + 1, graph.edges.size))
     == value_at(flow.nodes, node)
       .times(wait_at(plan, node))
-      .plus(ahead(graph.edges, plan, flow.edges, :from, node, node + 1, graph.edges.size))
+      .plus(ahead(graph.edges, plan, flow.taking(), :from, node, node + 1, graph.edges.size))
 
   (here, minutes) = (value_at(flow.nodes, node), minutes_from(plan, node))
   onward = sums_at(graph.edges, plan, :by_chance, node, graph.edges.size).minutes
-  ahead_of_entering(graph.edges, plan, flow.edges, node, graph.edges.size)
+  ahead_of_entering(graph.edges, plan, flow.taking(), node, graph.edges.size)
   ahead_of_leaving(graph, plan, starting, flow, node, graph.edges.size)
   prove minutes == wait_at(plan, node).plus(onward)
   algebra.distribute(here, wait_at(plan, node), onward)
-  algebra.distribute(minutes, value_at(starting, node), entering(graph, flow.edges, node))
+  algebra.distribute(minutes, value_at(starting, node), entering(graph, flow.taking(), node))
 }
 
-proof fn ahead_of_entering(edges: [Edge], plan: Plan, taking: [Fraction], node: Int, count: Int) {
+proof fn ahead_of_entering(edges: [Edge], plan: Plan, taking: [Ratio], node: Int, count: Int) {
   require count <= edges.size, taking.size == edges.size
   decreases count
   claim ahead(edges, plan, taking, :to, node, node + 1, count)
@@ -176,9 +175,9 @@ proof fn ahead_of_entering(edges: [Edge], plan: Plan, taking: [Fraction], node: 
   algebra.distribute(
     minutes,
     passing(edges, taking, :to, node, node + 1, count - 1),
-    value_at(taking, count - 1),
+    taking[count - 1],
   )
-  algebra.commute(minutes, value_at(taking, count - 1))
+  algebra.commute(minutes, taking[count - 1])
 }
 
 proof fn ahead_of_leaving(
@@ -196,7 +195,7 @@ proof fn ahead_of_leaving(
     count <= graph.edges.size
   decreases count
 
-  claim ahead(graph.edges, plan, flow.edges, :from, node, node + 1, count)
+  claim ahead(graph.edges, plan, flow.taking(), :from, node, node + 1, count)
     == value_at(flow.nodes, node).times(onward)
   claim is_on_the_way(plan, node) or onward == whole(0)
 
@@ -213,15 +212,8 @@ proof fn ahead_of_leaving(
   algebra.commute(whole(0), minutes)
 }
 
-proof fn split_nodes(
-  edges: [Edge],
-  plan: Plan,
-  taking: [Fraction],
-  end: End,
-  node: Int,
-  count: Int,
-) {
-  require 0 <= node, count <= edges.size
+proof fn split_nodes(edges: [Edge], plan: Plan, taking: [Ratio], end: End, node: Int, count: Int) {
+  require 0 <= node, count <= edges.size, taking.size == edges.size
   decreases count
   claim ahead(edges, plan, taking, end, 0, 0, count) == whole(0)
   claim ahead(edges, plan, taking, end, 0, node + 1, count)
@@ -232,7 +224,7 @@ proof fn split_nodes(
   split_nodes(edges, plan, taking, end, node, count - 1)
   below = ahead(edges, plan, taking, end, 0, node, count - 1)
   at = ahead(edges, plan, taking, end, node, node + 1, count - 1)
-  last = ahead_on(edges[count - 1], plan, value_at(taking, count - 1), end)
+  last = ahead_on(edges[count - 1], plan, taking[count - 1], end)
   algebra.regroup_sum(below, at, last)
   algebra.regroup_sum(below, last, at)
 }

@@ -46,8 +46,8 @@ proof fn balances_carry_over(network: Network, counted: Flow, loads: Loads) {
   }
 
   claim every _, node in network.nodes {
-    network.entering(loads, node) == balance.entering(graph, counted.edges, node)
-      and network.leaving(loads, node) == balance.leaving(graph, counted.edges, node)
+    network.entering(loads, node) == balance.entering(graph, counted.taking(), node)
+      and network.leaving(loads, node) == balance.leaving(graph, counted.taking(), node)
   } by {
     passing_is_shown(network, counted, loads, :to, node, graph.edges.size)
     passing_is_shown(network, counted, loads, :from, node, graph.edges.size)
@@ -79,7 +79,7 @@ proof fn passing_is_shown(
     count <= network.graph.edges.size
   decreases count
   claim network.passing(loads, end, node, count)
-    == balance.passing(network.graph.edges, counted.edges, end, node, node + 1, count)
+    == balance.passing(network.graph.edges, counted.taking(), end, node, node + 1, count)
 
   if count <= 0 { return }
   passing_is_shown(network, counted, loads, end, node, count - 1)
@@ -134,10 +134,10 @@ proof fn count_aboard(graph: Graph, line: Line, counted: Flow, stretch: Int, cou
   require 0 <= stretch < line.rides.size, count <= graph.edges.size
   decreases count
 
-  claim balance.passing(graph.edges, counted.edges, :to, node, node + 1, count)
+  claim balance.passing(graph.edges, counted.taking(), :to, node, node + 1, count)
     == zero_unless(on < count, value_at(counted.edges, on))
       .plus(zero_unless(stay - 1 < count, staying(line, counted, stretch)))
-  claim balance.passing(graph.edges, counted.edges, :from, node, node + 1, count)
+  claim balance.passing(graph.edges, counted.taking(), :from, node, node + 1, count)
     == zero_unless(stay < count, staying(line, counted, stretch + 1))
       .plus(zero_unless(off < count, value_at(counted.edges, off)))
 
@@ -153,10 +153,11 @@ spec fn zero_unless(condition: Bool, x: Ratio) -> Ratio {
   if condition { x } else { whole(0) }
 }
 
-proof fn nobody_starts_aboard(network: Network, trips: [Trip], counted: Flow, waiting: Ratio) {
+proof fn nobody_starts_aboard(network: Network, trips: [Trip], used: Usage) {
   spec graph = network.graph
+  spec counted = used.flow
 
-  require tally.accounts_for(graph, trips, graph.node_count, counted, waiting)
+  require tally.accounts_for(graph, trips, used.figures())
   require every trip in trips {
     is_named(network.names, trip.origin) and is_named(network.names, trip.destination)
   }
@@ -165,19 +166,18 @@ proof fn nobody_starts_aboard(network: Network, trips: [Trip], counted: Flow, wa
     name is not none or balance.is_passed_through(graph, counted, node)
   } by {
     if name is none {
-      no_trip_ends_at(graph, trips, node, trips.size)
-      algebra.zero_and_one(balance.entering(graph, counted.edges, node))
-      algebra.zero_and_one(balance.leaving(graph, counted.edges, node))
+      no_trip_ends_at(graph, trips, node)
+      algebra.zero_and_one(balance.entering(graph, counted.taking(), node))
+      algebra.zero_and_one(balance.leaving(graph, counted.taking(), node))
     }
   }
 }
 
-proof fn no_trip_ends_at(graph: Graph, trips: [Trip], node: Int, count: Int) {
-  require count <= trips.size,
-    every trip in trips { trip.origin != node and trip.destination != node }
-  decreases count
-  claim tally.subtotal(graph, trips, :setting_out(node), graph.node_count, count) == whole(0)
-  claim tally.subtotal(graph, trips, :arriving(node), graph.node_count, count) == whole(0)
+proof fn no_trip_ends_at(graph: Graph, trips: [Trip], node: Int) {
+  require every trip in trips { trip.origin != node and trip.destination != node }
+  decreases trips.size
+  claim tally.total(graph, trips, :setting_out(node)) == whole(0)
+  claim tally.total(graph, trips, :arriving(node)) == whole(0)
 
-  if count > 0 { no_trip_ends_at(graph, trips, node, count - 1) }
+  if trips.size > 0 { no_trip_ends_at(graph, trips[..trips.size - 1], node) }
 }

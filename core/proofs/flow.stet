@@ -7,9 +7,9 @@ proof fn start(graph: Graph, starting: [Fraction], flow: Flow) {
   claim counts_everybody(graph, starting, flow)
 
   prove every node, here in flow.nodes {
-    here.value() == starting[node].value().plus(entering(graph, flow.edges, node))
+    here.value() == starting[node].value().plus(entering(graph, flow.taking(), node))
   } by {
-    nobody_enters(graph.edges, flow.edges, node, graph.edges.size)
+    nobody_enters(graph.edges, flow.taking(), node, graph.edges.size)
     algebra.zero_and_one(here.value())
   }
 }
@@ -36,19 +36,19 @@ proof fn take_edge(graph: Graph, starting: [Fraction], before: Flow, after: Flow
   claim counts_everybody(graph, starting, after)
 
   prove every node, here in after.nodes {
-    here.value() == starting[node].value().plus(entering(graph, after.edges, node))
+    here.value() == starting[node].value().plus(entering(graph, after.taking(), node))
   } by {
-    fill_edge(graph.edges, before.edges, after.edges, position, node, graph.edges.size)
+    fill_edge(graph.edges, before.taking(), after.taking(), position, node, graph.edges.size)
     algebra.regroup_sum(
       starting[node].value(),
-      entering(graph, before.edges, node),
+      entering(graph, before.taking(), node),
       after.edges[position].value(),
     )
   }
 }
 
-proof fn nobody_enters(edges: [Edge], taking: [Fraction], node: Int, count: Int) {
-  require count <= edges.size, every each in taking { each.value() == whole(0) }
+proof fn nobody_enters(edges: [Edge], taking: [Ratio], node: Int, count: Int) {
+  require count <= edges.size, every each in taking { each == whole(0) }
   decreases count
   claim passing(edges, taking, :to, node, node + 1, count) == whole(0)
 
@@ -57,8 +57,8 @@ proof fn nobody_enters(edges: [Edge], taking: [Fraction], node: Int, count: Int)
 
 proof fn fill_edge(
   edges: [Edge],
-  before: [Fraction],
-  after: [Fraction],
+  before: [Ratio],
+  after: [Ratio],
   position: Int,
   node: Int,
   count: Int,
@@ -66,16 +66,14 @@ proof fn fill_edge(
   spec earlier = passing(edges, before, :to, node, node + 1, count)
 
   require count <= edges.size, 0 <= position < edges.size
-  require before.size == edges.size, after.size == edges.size, before[position].value() == whole(0)
-  require every other in 0..edges.size {
-    other == position or after[other].value() == before[other].value()
-  }
+  require before.size == edges.size, after.size == edges.size, before[position] == whole(0)
+  require every other in 0..edges.size { other == position or after[other] == before[other] }
 
   decreases count
 
   claim passing(edges, after, :to, node, node + 1, count)
     == if position < count and edges[position].to == node {
-      earlier.plus(after[position].value())
+      earlier.plus(after[position])
     } else {
       earlier
     }
@@ -83,7 +81,7 @@ proof fn fill_edge(
   if count <= 0 { return }
   fill_edge(edges, before, after, position, node, count - 1)
   so_far = passing(edges, before, :to, node, node + 1, count - 1)
-  (added, last) = (after[position].value(), before[count - 1].value())
+  (added, last) = (after[position], before[count - 1])
   algebra.zero_and_one(so_far)
   algebra.regroup_sum(so_far, added, last)
   algebra.regroup_sum(so_far, last, added)
