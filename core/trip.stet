@@ -1,6 +1,7 @@
 // Puts travelers at their origins, ready to follow a plan.
 part proofs/trip
 
+import big { Nat }
 import ./algebra
 import ./balance
 import ./conservation
@@ -24,7 +25,9 @@ pub fn place(plan: Plan, trips: [Trip]) -> List<Fraction> {
 
     spec before = starting
     if plan.outlooks[trip.origin] is not none {
-      starting[trip.origin] = starting[trip.origin].add(Fraction(trip.travelers))
+      // This is quicker than `Fraction.new`, which looks for something to cancel.
+      travelers = fraction.of_whole(Nat.from_u64(u64(trip.travelers)))
+      starting[trip.origin] = starting[trip.origin].add(travelers)
     }
 
     proof place_last(plan, trips[..at + 1], before, starting)
