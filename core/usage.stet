@@ -143,9 +143,15 @@ fn add_each(edit sums: List<Sum>, counts: [Fraction]) {
   require sums.size == counts.size
   claim tally.are_added(so_far(sums), so_far(old sums), values(counts))
 
-  for i, count in counts {
-    proof algebra.zero_and_one(sums[i].value())
-    if not count.is_zero() { sums[i].add(count) }
+  for at, count in counts {
+    // Just the counts before this one have been added.
+    invariant sums.size == counts.size and every i, sum in sums {
+      before = (old sums)[i].value()
+      sum.value() == if i < at { before.plus(counts[i].value()) } else { before }
+    }
+
+    proof algebra.zero_and_one(sums[at].value())
+    if not count.is_zero() { sums[at].add(count) }
   }
 }
 
