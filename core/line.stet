@@ -63,6 +63,7 @@ pub fn Line.add_to(self, edit graph: Graph) {
 
   for _ in @rides { _ = graph.add_node() }
   for i, minutes in @rides {
+    // Here and below, each edge lands at the position that the functions above give for it.
     invariant @is_partly_in(graph, old graph) and graph.edges.size == @getting_on(i)
 
     _ = graph.add_edge(Edge {

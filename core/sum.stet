@@ -34,6 +34,7 @@ pub fn Sum.add(edit self, take term: Fraction) {
   if term.is_zero() { return }
   var joined = Subtotal.of_fraction(term)
   while @subtotals.last() is some(last) and last.length() <= 2 * joined.length() {
+    // Whatever has left the list is in `joined`.
     invariant value_of(@subtotals).plus(joined.value())
       == (old self).value().plus((old term).value())
     decreases @subtotals.size
@@ -50,6 +51,7 @@ pub fn Sum.total(take self) -> Fraction {
 
   var total = @subtotals.pop() else return Fraction(0)
   while not @subtotals.is_empty() {
+    // Whatever has left the list is in `total`.
     invariant value_of(@subtotals).plus(total.value()) == (old self).value()
     decreases @subtotals.size
 

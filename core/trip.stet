@@ -21,6 +21,7 @@ pub fn place(plan: Plan, trips: [Trip]) -> List<Fraction> {
   var starting = List.filled(plan.outlooks.size, Fraction(0))
   proof place_nobody(plan, starting)
   for at, trip in trips {
+    // `starting` has just the trips so far, and `place_last` extends that by one.
     invariant is_placed(plan, trips[..at], starting)
 
     spec before = starting

@@ -161,8 +161,9 @@ fn total_each(take sums: List<Sum>) -> List<Fraction> {
 
   var totals = List<Fraction>()
   for at, sum in take sums {
+    // Each sum so far has its total.
     invariant totals.size == at
-    invariant every i, total in totals { total.value() == (old sums)[i].value() }
+      and every i, total in totals { total.value() == (old sums)[i].value() }
 
     totals.push(sum.total())
   }

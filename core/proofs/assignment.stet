@@ -48,7 +48,6 @@ proof fn follow_trips(graph: Graph, plan: Plan, trips: [Trip], starting: [Fracti
   } by {
     placed_as_tallied(graph, plan, trips, node)
     algebra.zero_and_one(here)
-    algebra.commute(here, whole(0))
   }
 }
 
@@ -72,8 +71,6 @@ proof fn start(graph: Graph, trips: [Trip], zeros: Figures) {
     zeros.edges.size == graph.edges.size,
     zeros.are_zero()
   claim accounts_for(graph, bound_below(trips, 0), zeros)
-
-  prove bound_below(trips, 0).size == 0
 
   nobody_moves(graph.edges, zeros.edges, 0, graph.edges.size)
   prove every node in 0..graph.node_count {
@@ -197,7 +194,6 @@ proof fn add_moving(edges: [Edge], a: [Ratio], b: [Ratio], sum: [Ratio], count: 
   add_moving(edges, a, b, sum, count - 1)
   (x, y, minutes) = (a[count - 1], b[count - 1], edges[count - 1].minutes.value())
   algebra.distribute(minutes, x, y)
-  algebra.commute(minutes, x.plus(y))
   algebra.swap_middle(
     moving(edges, a, count - 1),
     moving(edges, b, count - 1),
@@ -232,6 +228,4 @@ proof fn split_trips(graph: Graph, trips: [Trip], measure: Measure, destination:
 proof fn one_more(graph: Graph, trips: [Trip], last: Trip, measure: Measure) {
   claim total(graph, trips + [last], measure)
     == total(graph, trips, measure).plus(share(graph, last, measure))
-
-  prove (trips + [last])[..trips.size] == trips
 }

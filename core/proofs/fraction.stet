@@ -32,7 +32,6 @@ proof fn is_sum(top: Int, bottom: Int, a: Int, b: Int, c: Int, d: Int) {
 
   claim quotient(top, bottom) == x.plus(y)
 
-  same_quotient(top, bottom, a * d + c * b, b * d)
   ratio.sum_of_quotients(x, a, b, y, c, d)
   ratio.same_value(quotient(top, bottom), x.plus(y), a * d + c * b, b * d)
 }
