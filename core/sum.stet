@@ -70,7 +70,7 @@ fn Sum.join_last(edit self, take other: Subtotal) -> Subtotal {
     == value_of(old @subtotals).plus((old other).value())
 
   proof regroup_last(@subtotals, other.value())
-  last = @subtotals.pop() else panic("there's a subtotal")
+  last = @subtotals.remove(@subtotals.size - 1)
   match @canceling {
     :after_each_join =>
       Subtotal.of_fraction(@canceling.to_fraction(last).add(@canceling.to_fraction(other)))
